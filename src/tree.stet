@@ -1,0 +1,128 @@
+// The scenarios, each of which is a layer of differences from its parent.
+import json { Json }
+import ./cargo { Cargo, Item, Line, is_plain_name }
+
+// A scenario's name is also its file's. Linux allows that 255 bytes, of which ".json" takes five.
+pub type Name = Text
+  where is_plain_name(it) and it.size <= 250 and not it.has('/') and not it.starts_with("."),
+    "must be a plain name of at most 250 bytes, with no slash and no dot in front"
+
+// The one scenario that has no parent.
+pub const base: Name = "base"
+
+// What a layer says about an item. `removed` hides what the layers beneath it say.
+pub type Entry = carried(Line) | removed
+
+pub data Layer { parent: Name?, entries: Map<Item, Entry> }
+pub Layer is Json { is_saved = true }
+
+pub type Tree { pub readonly layers: Map<Name, Layer>, ranks: Map<Name, Size> }
+  // Each parent exists, and has a lower rank than its children, so the layers never form a loop.
+  claim every name, layer in @layers {
+    if layer.parent is some(parent) {
+      @layers.has(parent) and (@ranks.get(parent) else 0) < (@ranks.get(name) else 0)
+    }
+  }
+
+pub fn Tree.empty() -> Tree { Tree { layers: Map(), ranks: Map() } }
+
+pub spec fn Tree.rank(self, name: Name) -> Int { @ranks.get(name) else 0 }
+
+// What a scenario resolves an item to. The nearest layer that mentions the item decides.
+pub spec fn Tree.resolved(self, name: Name, item: Item) -> Entry {
+  decreases @rank(name)
+
+  layer = @layers.get(name) else return :removed
+  if layer.entries.get(item) is some(entry) { return entry }
+  parent = layer.parent else return :removed
+  @resolved(parent, item)
+}
+
+// What a layer on top of `parent` resolves an item to, if it doesn't mention that item.
+pub spec fn Tree.beneath(self, parent: Name?, item: Item) -> Entry {
+  if parent is some(name) { @resolved(name, item) } else { :removed }
+}
+
+pub fn Tree.has(self, name: Name) -> Bool { @layers.has(name) }
+
+// Looks for an item in the layer `top`, and then in those beneath it.
+pub fn Tree.find(self, top: Name?, item: Item) -> Entry {
+  require if top is some(name) { @has(name) }
+  claim result == @beneath(top, item)
+
+  var next: read Name? = top
+  while next is some(name) {
+    invariant @beneath(next, item) == @beneath(top, item)
+
+    layer = @layers[name]
+    if layer.entries.get(item) is some(entry) { return entry }
+    next = layer.parent
+  }
+
+  :removed
+}
+
+// Resolves a whole scenario.
+pub fn Tree.cargo(self, name: Name) -> Cargo {
+  require @has(name)
+  claim every item: Item {
+    match @resolved(name, item) {
+      :carried(line) => result.get(item) == line
+      :removed => not result.has(item)
+    }
+  }
+
+  var nearest = Map<Item, Entry>(), next: read Name? = name
+  while next is some(current) {
+    invariant every item: Item {
+      (nearest.get(item) else @beneath(next, item)) == @resolved(name, item)
+    }
+
+    layer = @layers[current]
+    for item, entry in layer.entries {
+      if not nearest.has(item) { nearest[item] = entry }
+    }
+
+    next = layer.parent
+  }
+
+  var cargo = Map<Item, Line>()
+  for item, entry in nearest {
+    if entry is :carried(line) { cargo[item] = line }
+  }
+
+  cargo
+}
+
+// The scenarios that lie directly on this one, in order of name.
+pub fn Tree.children(self, name: Name) -> List<Name> {
+  claim every child: Name {
+    result.has(child) == (@layers.get(child) is some(layer) and layer.parent == name)
+  }
+
+  var children = List<Name>()
+  for child, layer in @layers {
+    if layer.parent == name { children.push(child) }
+  }
+
+  children.sorted()
+}
+
+pub fn Tree.add(edit self, name: Name, take layer: Layer) {
+  require not @has(name)
+  require if layer.parent is some(parent) { @has(parent) }
+
+  @ranks[name] = if layer.parent is some(parent) { (@ranks.get(parent) else 0) + 1 } else { 0 }
+  @layers[name] = layer
+}
+
+// Makes a scenario resolve an item to `entry`. The layer keeps that only if it's a difference.
+pub fn Tree.put(edit self, name: Name, item: Item, entry: Entry) {
+  require @has(name)
+
+  if entry == @find(@layers[name].parent, item) {
+    @layers[name].entries.swap_remove(item)
+  } else {
+    @layers[name].entries[item] = entry
+  }
+}
