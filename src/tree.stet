@@ -16,6 +16,26 @@ pub type Entry = carried(Line) | removed
 pub data Layer { parent: Name?, entries: Map<Item, Entry> }
 pub Layer is Json { is_saved = true }
 
+// Why a request can't be carried out.
+pub type Refusal =
+  | no_scenario(Name)
+  | name_taken(Name)
+  | no_parent(Name)
+  | no_item(Name, Item)
+  | no_weight(Name, Item)
+
+pub Refusal is Shown {
+  fn text(self) -> Text {
+    match self {
+      :no_scenario(name) => "there's no scenario named {name}"
+      :name_taken(name) => "there's already a scenario named {name}"
+      :no_parent(name) => "{name} has no parent"
+      :no_item(name, item) => "{name} has no {item}"
+      :no_weight(name, item) => "{item} is new to {name}, so it needs a unit weight"
+    }
+  }
+}
+
 pub type Tree { pub readonly layers: Map<Name, Layer>, ranks: Map<Name, Size> }
   // Each parent exists, and has a lower rank than its children, so the layers never form a loop.
   claim every name, layer in @layers {
@@ -44,6 +64,15 @@ pub spec fn Tree.beneath(self, parent: Name?, item: Item) -> Entry {
 }
 
 pub fn Tree.has(self, name: Name) -> Bool { @layers.has(name) }
+
+pub fn Tree.check_has(self, name: Name) {
+  if not @has(name) { fail Refusal.no_scenario(name) }
+}
+
+pub fn Tree.parent(self, name: Name) -> Name {
+  @check_has(name)
+  @layers[name].parent else fail Refusal.no_parent(name)
+}
 
 // Looks for an item in the layer `top`, and then in those beneath it.
 pub fn Tree.find(self, top: Name?, item: Item) -> Entry {
