@@ -22,6 +22,8 @@ type Command =
   | remove(scenario: Name, item: Item)  // take an item out of a scenario
   | reset(scenario: Name, item: Item)  // let an item follow the parent again
   | show(scenario: Name)  // print a scenario's items and weight
+  | diff(scenario: Name)  // print the entries in its layer
+  | list  // print a line for each scenario
 
 data Branch {
   from: Name = base,  // the parent
@@ -53,6 +55,12 @@ fn run(folder: Path, command: Command) {
       tree.check_has(name)
       print(report.manifest(tree, name))
     }
+    :diff(name) => {
+      tree = store.read(folder)
+      tree.check_has(name)
+      print(report.differences(tree, name))
+    }
+    :list => print(report.overview(store.read(folder)))
   }
 }
 

@@ -52,6 +52,32 @@ test "a scenario shows its own entries over its parents'" with scenarios {
   })
 }
 
+test "list has each scenario below its parent" with scenarios {
+  with_plans(() => {
+    expect output("list") == """
+      scenario  parent  entries  items    total kg
+      base      -             2      2  202000.000
+      late      base          1      2  211000.000
+      lean      base          3      2  145204.000
+      leaner    lean          1      2  135602.000
+
+      """
+  })
+}
+
+test "diff shows a layer's own entries" with scenarios {
+  with_plans(() => {
+    expect output("diff lean") == """
+      item           inherited              here
+      diesel  900 x 180.000 kg  700 x 180.000 kg
+      lime    40 x 1000.000 kg              none
+      tyres               none   8 x 2400.500 kg
+
+      """
+    expect_error("diff nil", 1, "there's no scenario named nil")
+  })
+}
+
 test "an item that's reset follows the parent again" with scenarios {
   with_plans(() => {
     for item in ["diesel", "lime", "tyres"] { expect output("reset lean {item}") == "" }
@@ -120,7 +146,7 @@ test "a damaged store is refused, and not guessed at" with scenarios {
   })
 }
 
-const reads: List<Text> = ["show base", "show late", "show lean", "show leaner"]
+const reads: List<Text> = ["list", "show base", "show late", "show lean", "show leaner"]
 
 test "whatever fails, a store is made whole or not at all" with scenarios {
   with_empty_machine(() => check_all_or_nothing("init", reads: ["show base"]))
