@@ -5,6 +5,7 @@ import system
 import ./cargo { Item, Kilograms, Quantity }
 import ./edits
 import ./report
+import ./sheet
 import ./store
 import ./tree { Name, Refusal, base }
 
@@ -21,6 +22,7 @@ type Command =
   | set(scenario: Name, item: Item, quantity: Quantity, Weight)  // set an item's quantity
   | remove(scenario: Name, item: Item)  // take an item out of a scenario
   | reset(scenario: Name, item: Item)  // let an item follow the parent again
+  | load(scenario: Name, file: cli.FileOrDash)  // set items from a CSV sheet
   | show(scenario: Name)  // print a scenario's items and weight
   | diff(scenario: Name)  // print the entries in its layer
   | list  // print a line for each scenario
@@ -50,6 +52,11 @@ fn run(folder: Path, command: Command) {
       store.change_layer(folder, name, (edit tree) => { edits.remove(edit tree, name, item) })
     :reset(name, item) =>
       store.change_layer(folder, name, (edit tree) => { edits.reset(edit tree, name, item) })
+    :load(name, file) => {
+      // This is read before the store is locked, so that a slow pipe holds nobody else up.
+      text = read_sheet(file)
+      store.change_layer(folder, name, (edit tree) => sheet.apply(edit tree, name, text))
+    }
     :show(name) => {
       tree = store.read(folder)
       tree.check_has(name)
@@ -64,6 +71,14 @@ fn run(folder: Path, command: Command) {
   }
 }
 
+fn read_sheet(file: cli.FileOrDash) -> Text {
+  contents = io.reader_or_stdin(file.path()).read_all() catch e {
+    fail sheet.BadSheet { message: e.unquoted() }
+  }
+
+  contents.into_text() else fail sheet.BadSheet { message: "the sheet isn't UTF-8" }
+}
+
 fn print(text: Str) { io.with_stdout(add => add(text)) }
 
 fn complain(exit_code: u8, message: Str) -> u8 {
@@ -76,6 +91,7 @@ fn main() -> u8 {
   run(folder, options.command) catch e {
     return match e {
       Refusal(refusal) => complain(1, refusal.text())
+      sheet.BadSheet(bad) => complain(1, bad.message)
       store.Problem(problem) => complain(3, problem.text())
       io.Error(error) => complain(3, error.unquoted())
     }

@@ -111,6 +111,45 @@ test "a refused edit says why, and changes nothing" with scenarios {
   })
 }
 
+test "a sheet sets and removes items" with scenarios {
+  with_plans(() => {
+    write_file(
+      "late.csv",
+      "\u{feff}item,unit_kg,quantity\r\ndiesel,,900\r\nlime,,removed\r\n\"rod, 3 m\", 21.5, 10\r\n",
+    )
+    for _ in 0..2 {
+      expect output("load late late.csv") == ""
+      expect output("diff late") == """
+        item             inherited            here
+        lime      40 x 1000.000 kg            none
+        rod, 3 m              none  10 x 21.500 kg
+
+        """
+    }
+  })
+}
+
+test "one bad row refuses the whole sheet" with scenarios {
+  with_plans(() => {
+    was = output("diff late")
+    for (row, message) in [
+      ("lime,2,", "lime is listed twice"),
+      ("salt,2,", "salt is new to late, so it needs a unit weight"),
+      ("salt,,1", `a quantity is a whole number from 0 up, or "removed"`),
+      ("salt,-2,1", `a quantity is a whole number from 0 up, or "removed"`),
+      ("salt,2,-1", "unit_kg: can't be negative"),
+      ("salt,2", "a row has a different number of cells than the header"),
+    ] {
+      expect run_command("load late -", input: "item,quantity,unit_kg\nlime,1,\n{row}\n")
+        == CommandResult { exit_code: 1, stderr: "sealift: {message}, on line 3\n" }
+    }
+
+    expect_error("load late -", 1, "the sheet needs a header with item, quantity and unit_kg")
+    expect_error("load late nil.csv", 1, "nil.csv: no such file or folder")
+    expect output("diff late") == was
+  })
+}
+
 test "a store is made once, where it's asked for" with scenarios {
   with_empty_machine(() => {
     expect output("--store 2027 init") == ""
