@@ -155,3 +155,11 @@ pub fn Tree.put(edit self, name: Name, item: Item, entry: Entry) {
     @layers[name].entries[item] = entry
   }
 }
+
+// Swaps a layer for one that has the same parent, or a parent further down.
+pub fn Tree.replace(edit self, name: Name, take layer: Layer) {
+  proved require @has(name)
+  proved require if layer.parent is some(parent) { @has(parent) and @rank(parent) < @rank(name) }
+
+  @layers[name] = layer
+}

@@ -1,0 +1,130 @@
+import ./cargo { Line }
+import ./tree { Entry, Refusal, base }
+
+fn units(quantity: cargo.Quantity) -> Entry { :carried(Line { quantity, unit_kg: 1 }) }
+
+fn tree_of(layers: [(Name, Name?, List<(cargo.Item, Entry)>)]) -> Tree {
+  var tree = Tree.empty()
+  for (name, parent, entries) in layers {
+    tree.add(name, Layer { parent, entries: Map.of_pairs(entries) })
+  }
+
+  tree
+}
+
+test "the other branches get their old values before the fold, and pruning comes last" {
+  var tree = tree_of([
+    (base, none, [("diesel", units(900)), ("lime", units(40))]),
+    ("lean", base, [("diesel", units(700)), ("lime", :removed), ("tyres", units(8))]),
+    ("late", base, [("diesel", units(700))]),
+  ])
+  var steps = List<Text>()
+  adopt(edit tree, "lean", (_, step) => steps.push("{step.action.name} {step.name}"))
+
+  expect steps == ["shield late", "fold base", "prune late", "prune lean"]
+  expect tree == tree_of([
+    (base, none, [("diesel", units(700)), ("tyres", units(8))]),
+    ("lean", base, []),
+    ("late", base, [("lime", units(40)), ("tyres", :removed)]),
+  ])
+}
+
+test "a removal that's folded into a middle layer still hides base's item" {
+  var tree = tree_of([
+    (base, none, [("lime", units(40))]),
+    ("lean", base, [("lime", units(30))]),
+    ("leaner", "lean", [("lime", :removed)]),
+  ])
+  adopt(edit tree, "leaner", (_, _) => {})
+  expect tree.cargo("lean").is_empty() and tree.cargo("leaner").is_empty()
+}
+
+test "base has nothing to be adopted into" {
+  var tree = tree_of([(base, none, [])])
+  expect adopt(edit tree, base, (_, _) => {}) fails Refusal.no_parent(base)
+}
+
+// Generated trees have three items with few values, so that layers often agree and overlap.
+type Mention = silent | removes | one | two
+data Sketch { parent: u8, mentions: [Mention; 3] }
+type Sketches = List<Sketch> where 2 <= it.size <= 8
+
+fn name_at(index: Int) -> Name {
+  if index == 0 { base } else { "s{index}" }
+}
+
+fn parent_index(sketches: Sketches, index: Int) -> Int { Int(sketches[index].parent) % index }
+
+fn build(sketches: Sketches) -> Tree {
+  var tree = Tree.empty()
+  for index, sketch in sketches {
+    var layer = Layer { parent: none, entries: Map() }
+    if index > 0 { layer.parent = name_at(parent_index(sketches, index)) }
+    for item, mention in sketch.mentions {
+      layer.entries["{item}"] = match mention {
+        :silent => continue
+        :removes => :removed
+        :one => units(1)
+        :two => units(2)
+      }
+    }
+
+    tree.add(name_at(index), layer)
+  }
+
+  tree
+}
+
+// The model: a scenario is a copy of its parent's cargo, with its own mentions applied.
+fn model_cargo(sketches: Sketches, index: Int) -> cargo.Cargo {
+  var lines: cargo.Cargo = if index == 0 {
+    Map()
+  } else {
+    model_cargo(sketches, parent_index(sketches, index))
+  }
+
+  for item, mention in sketches[index].mentions {
+    match mention {
+      :silent => {}
+      :removes => _ = lines.swap_remove("{item}")
+      :one => lines["{item}"] = Line { quantity: 1, unit_kg: 1 }
+      :two => lines["{item}"] = Line { quantity: 2, unit_kg: 1 }
+    }
+  }
+
+  lines
+}
+
+fn has_only_differences(tree: Tree, name: Name) -> Bool {
+  layer = tree.layers[name]
+  layer.entries.all((item, entry) => entry != tree.find(layer.parent, item))
+}
+
+test "an adoption agrees with the model at every step, and can resume from each" (
+  sketches: Sketches,
+  pick: u8,
+) {
+  chosen = 1 + Int(pick) % (sketches.size - 1)
+  receiver = parent_index(sketches, chosen)
+  var tree = build(sketches), stages: List<Tree> = [build(sketches)]
+  adopt(edit tree, name_at(chosen), (stage, _) => stages.push(stage))
+
+  expect stages.last() == tree
+  expect tree.cargo(name_at(receiver)) == model_cargo(sketches, chosen)
+  expect tree.layers[name_at(chosen)].entries.is_empty()
+  for name in tree.children(name_at(receiver)) + [name_at(receiver)] {
+    expect has_only_differences(tree, name)
+  }
+
+  for stage in stages {
+    for index in 0..sketches.size {
+      seen = stage.cargo(name_at(index))
+      expect seen == model_cargo(sketches, index)
+        or (index == receiver and seen == model_cargo(sketches, chosen))
+    }
+
+    var resumed = copy stage
+    adopt(edit resumed, name_at(chosen), (_, _) => {})
+    expect resumed == tree
+  }
+}
