@@ -2,12 +2,14 @@
 //
 // A job may be cut off after any step. So the steps are ordered to leave every scenario's figures
 // right at each one, and running the job again from there ends as an unbroken run would have.
-import ./tree { Layer, Name, Tree }
+import ./tree { Layer, Name, Refusal, Tree }
 
 pub type Action =
   | shield  // gives a scenario the old values that an adoption is about to change beneath it
   | fold    // merges the adopted layer into its parent
   | prune   // removes entries that only repeat what's inherited
+  | rebase  // moves a scenario off a layer that's being deleted, with the entries it needs from it
+  | erase   // removes the deleted layer
 
 pub data Step { action: Action, name: Name }
 
@@ -28,6 +30,22 @@ pub fn adopt<E>(edit tree: Tree, chosen: Name, save: fn(Tree, Step) fails E) {
   for name in children {
     rewrite(edit tree, Step { action: :prune, name }, pruned(tree, tree.layers[name]), save)
   }
+}
+
+// Removes the scenario `doomed`, and changes nobody else's figures. Its children move to its
+// parent.
+pub fn delete<E>(edit tree: Tree, doomed: Name, save: fn(Tree, Step) fails E) {
+  tree.check_has(doomed)
+  if tree.layers[doomed].parent is none { fail Refusal.undeletable(doomed) }
+
+  // A child gets its new parent and its new entries in the same write.
+  for name in tree.children(doomed) {
+    rebased = pruned(tree, merged(tree.layers[doomed], tree.layers[name]))
+    rewrite(edit tree, Step { action: :rebase, name }, rebased, save)
+  }
+
+  tree.erase(doomed)
+  save(tree, Step { action: :erase, name: doomed })
 }
 
 // Takes one step, unless it has nothing to do.

@@ -1,5 +1,5 @@
 import ./cargo { Line }
-import ./tree { Entry, Refusal, base }
+import ./tree { Entry, base }
 
 fn units(quantity: cargo.Quantity) -> Entry { :carried(Line { quantity, unit_kg: 1 }) }
 
@@ -42,6 +42,20 @@ test "a removal that's folded into a middle layer still hides base's item" {
 test "base has nothing to be adopted into" {
   var tree = tree_of([(base, none, [])])
   expect adopt(edit tree, base, (_, _) => {}) fails Refusal.no_parent(base)
+}
+
+test "a deleted layer's removals and values pass to its children" {
+  var tree = tree_of([
+    (base, none, [("diesel", units(900)), ("lime", units(40)), ("salt", units(5))]),
+    ("lean", base, [("diesel", units(700)), ("lime", :removed), ("salt", units(2))]),
+    ("leaner", "lean", [("salt", units(5))]),
+  ])
+  delete(edit tree, "lean", (_, _) => {})
+
+  expect tree.layers.keys() == ["base", "leaner"]
+  expect tree.layers["leaner"]
+    == Layer { parent: base, entries: Map.of_pairs([("diesel", units(700)), ("lime", :removed)]) }
+  expect delete(edit tree, base, (_, _) => {}) fails Refusal.undeletable(base)
 }
 
 // Generated trees have three items with few values, so that layers often agree and overlap.
@@ -126,5 +140,31 @@ test "an adoption agrees with the model at every step, and can resume from each"
     var resumed = copy stage
     adopt(edit resumed, name_at(chosen), (_, _) => {})
     expect resumed == tree
+  }
+}
+
+test "a deletion agrees with the model at every step, and can resume from each" (
+  sketches: Sketches,
+  pick: u8,
+) {
+  doomed = name_at(1 + Int(pick) % (sketches.size - 1))
+  var tree = build(sketches), stages: List<Tree> = [build(sketches)]
+  delete(edit tree, doomed, (stage, _) => stages.push(stage))
+
+  expect stages.last() == tree
+  expect not tree.has(doomed) and tree.layers.size == sketches.size - 1
+  for name in stages[0].children(doomed) { expect has_only_differences(tree, name) }
+
+  for stage in stages {
+    for index in 0..sketches.size {
+      if name_at(index) == doomed and stage == tree { continue }
+      expect stage.cargo(name_at(index)) == model_cargo(sketches, index)
+    }
+
+    if stage.has(doomed) {
+      var resumed = copy stage
+      delete(edit resumed, doomed, (_, _) => {})
+      expect resumed == tree
+    }
   }
 }

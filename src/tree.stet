@@ -21,6 +21,7 @@ pub type Refusal =
   | no_scenario(Name)
   | name_taken(Name)
   | no_parent(Name)
+  | undeletable(Name)
   | no_item(Name, Item)
   | no_weight(Name, Item)
 
@@ -30,6 +31,7 @@ pub Refusal is Shown {
       :no_scenario(name) => "there's no scenario named {name}"
       :name_taken(name) => "there's already a scenario named {name}"
       :no_parent(name) => "{name} has no parent"
+      :undeletable(name) => "{name} is the bottom layer, so it can't be deleted"
       :no_item(name, item) => "{name} has no {item}"
       :no_weight(name, item) => "{item} is new to {name}, so it needs a unit weight"
     }
@@ -162,4 +164,11 @@ pub fn Tree.replace(edit self, name: Name, take layer: Layer) {
   proved require if layer.parent is some(parent) { @has(parent) and @rank(parent) < @rank(name) }
 
   @layers[name] = layer
+}
+
+// Removes a layer that nothing lies on.
+pub fn Tree.erase(edit self, name: Name) {
+  proved require every _, layer in @layers { layer.parent != name }
+
+  @layers.swap_remove(name)
 }
