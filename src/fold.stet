@@ -2,7 +2,11 @@
 //
 // A job may be cut off after any step. So the steps are ordered to leave every scenario's figures
 // right at each one, and running the job again from there ends as an unbroken run would have.
+import json { Json }
 import ./tree { Layer, Name, Refusal, Tree }
+
+pub type Job = adopt(Name) | delete(Name)
+pub Job is Json { is_saved = true }
 
 pub type Action =
   | shield  // gives a scenario the old values that an adoption is about to change beneath it
@@ -13,9 +17,28 @@ pub type Action =
 
 pub data Step { action: Action, name: Name }
 
+// Fails if the job can't be done.
+pub fn Job.check(self, tree: Tree) {
+  match self {
+    :adopt(name) => _ = tree.parent(name)
+    :delete(name) => {
+      tree.check_has(name)
+      if tree.layers[name].parent is none { fail Refusal.undeletable(name) }
+    }
+  }
+}
+
+// Calls `save` after each step, with the whole tree as that step left it.
+pub fn Job.run<E>(self, edit tree: Tree, save: fn(Tree, Step) fails E) {
+  @check(tree)
+  match self {
+    :adopt(name) => adopt(edit tree, name, save)
+    :delete(name) => delete(edit tree, name, save)
+  }
+}
+
 // Gives `chosen`'s parent the figures that `chosen` has, and changes nobody else's.
-// `save` is called after each step, with the whole tree as that step left it.
-pub fn adopt<E>(edit tree: Tree, chosen: Name, save: fn(Tree, Step) fails E) {
+fn adopt<E>(edit tree: Tree, chosen: Name, save: fn(Tree, Step) fails E) {
   receiver = copy tree.parent(chosen)
   children = tree.children(receiver)
 
@@ -34,9 +57,8 @@ pub fn adopt<E>(edit tree: Tree, chosen: Name, save: fn(Tree, Step) fails E) {
 
 // Removes the scenario `doomed`, and changes nobody else's figures. Its children move to its
 // parent.
-pub fn delete<E>(edit tree: Tree, doomed: Name, save: fn(Tree, Step) fails E) {
-  tree.check_has(doomed)
-  if tree.layers[doomed].parent is none { fail Refusal.undeletable(doomed) }
+fn delete<E>(edit tree: Tree, doomed: Name, save: fn(Tree, Step) fails E) {
+  require tree.has(doomed)
 
   // A child gets its new parent and its new entries in the same write.
   for name in tree.children(doomed) {

@@ -55,7 +55,7 @@ test "a deleted layer's removals and values pass to its children" {
   expect tree.layers.keys() == ["base", "leaner"]
   expect tree.layers["leaner"]
     == Layer { parent: base, entries: Map.of_pairs([("diesel", units(700)), ("lime", :removed)]) }
-  expect delete(edit tree, base, (_, _) => {}) fails Refusal.undeletable(base)
+  expect Job.delete(base).run(edit tree, (_, _) => {}) fails Refusal.undeletable(base)
 }
 
 // Generated trees have three items with few values, so that layers often agree and overlap.

@@ -26,6 +26,8 @@ type Command =
   | show(scenario: Name)  // print a scenario's items and weight
   | diff(scenario: Name)  // print the entries in its layer
   | list  // print a line for each scenario
+  | adopt(scenario: Name)  // merge a scenario into its parent
+  | delete(scenario: Name)  // delete a scenario, and keep those on top of it
 
 data Branch {
   from: Name = base,  // the parent
@@ -68,6 +70,8 @@ fn run(folder: Path, command: Command) {
       print(report.differences(tree, name))
     }
     :list => print(report.overview(store.read(folder)))
+    :adopt(name) => store.carry_out(folder, :adopt(name))
+    :delete(name) => store.carry_out(folder, :delete(name))
   }
 }
 

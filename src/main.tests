@@ -185,6 +185,52 @@ test "a damaged store is refused, and not guessed at" with scenarios {
   })
 }
 
+test "an adoption gives the parent its child's figures, and changes no others" with scenarios {
+  with_plans(() => {
+    was = ["late", "lean", "leaner"].map(name => output("show {name}"))
+    _ = output("adopt lean")
+    expect ["late", "lean", "leaner", "base"].map(name => output("show {name}")) == was + [was[1]]
+    expect output("diff lean") == "item  inherited  here\n"
+    expect read_file("plans/pending.json") is none
+  })
+}
+
+test "a deletion changes no other figures" with scenarios {
+  with_plans(() => {
+    was = ["base", "late", "leaner"].map(name => output("show {name}"))
+    _ = output("delete lean")
+    expect ["base", "late", "leaner"].map(name => output("show {name}")) == was
+    expect read_file("plans/scenarios/lean.json") is none
+  })
+}
+
+test "a refused job isn't recorded" with scenarios {
+  with_plans(() => {
+    expect_error("adopt base", 1, "base has no parent")
+    expect_error("delete base", 1, "base is the bottom layer, so it can't be deleted")
+    expect_error("adopt nil", 1, "there's no scenario named nil")
+    expect_error("delete nil", 1, "there's no scenario named nil")
+    expect read_file("plans/pending.json") is none
+  })
+}
+
+test "a reader sees a recorded job as done, and a writer finishes it first" with scenarios {
+  with_plans(() => {
+    lean = output("show lean")
+    write_file("plans/pending.json", `{"adopt":"lean"}`)
+    expect output("show base") == lean
+    expect read_file("plans/pending.json") is not none
+
+    // This edit comes after the adoption, so it mustn't be adopted with the rest.
+    expect output("set lean diesel 1") == ""
+    expect output("show base") == lean
+    expect read_file("plans/pending.json") is none
+
+    write_file("plans/pending.json", `{"adopt":"nil"}`)
+    expect_error("list", 3, "the store is damaged: pending.json: there's no scenario named nil")
+  })
+}
+
 const reads: List<Text> = ["list", "show base", "show late", "show lean", "show leaner"]
 
 test "whatever fails, a store is made whole or not at all" with scenarios {
@@ -195,6 +241,33 @@ test "whatever fails, an edit is made whole or not at all" with scenarios {
   with_plans(() => check_all_or_nothing("set lean diesel 600", reads: reads))
 }
 
+test "whatever fails, an adoption is made whole or not at all" with scenarios {
+  with_plans(() => check_all_or_nothing("adopt lean", reads: reads))
+}
+
+test "whatever fails, a deletion is made whole or not at all" with scenarios {
+  with_plans(() => {
+    expect output("branch leanest --from lean") == ""
+    check_all_or_nothing("delete lean", reads: reads + ["show leanest"])
+  })
+}
+
 test "two edits at once are both kept" with scenarios {
   with_plans(() => check_concurrent("set lean diesel 600", "remove lean tyres", reads: reads))
+}
+
+table Concurrent | arguments: Str {
+  adopt_lean     | "adopt lean"
+  adopt_late     | "adopt late"
+  delete         | "delete lean"
+  set            | "set base lime 41"
+  branch         | "branch next --from lean"
+  list           | "list"
+}
+
+test "two commands at once act as if one ran after the other" (
+  first: Concurrent,
+  second: Concurrent,
+) with scenarios {
+  with_plans(() => check_concurrent(first.arguments, second.arguments, reads: reads))
 }

@@ -1,10 +1,21 @@
 // Keeps the scenarios in a folder, with a file for each layer: STORE/scenarios/NAME.json.
 // A file is only ever replaced whole, by a rename, and is synced before the next one is touched.
+//
+// An adoption or a deletion changes several files. It's first recorded in STORE/pending.json, and
+// counts as done from that moment. If it's cut off, a reader takes its remaining steps in memory,
+// and the next writer takes them on the disk. Figures would be right without that record, but an
+// abandoned shield would stop a branch from following later edits of its parent.
+import file_changes
 import io
 import json
-import ./tree { Layer, Name, Tree, base }
+import ./fold { Job, Step }
+import ./tree { Layer, Name, Refusal, Tree, base }
 
-pub type Problem = no_store | store_exists | damaged(file: Text, reason: Text)
+pub type Problem =
+  | no_store
+  | store_exists
+  | damaged(file: Text, reason: Text)
+  | unfinished(io.Error)
 
 pub Problem is Shown {
   fn text(self) -> Text {
@@ -12,11 +23,14 @@ pub Problem is Shown {
       :no_store => "there's no store here: make one with `init`, or name one with --store"
       :store_exists => "there's already a store here"
       :damaged(file, reason) => "the store is damaged: {file}: {reason}"
+      :unfinished(error) =>
+        "{error.unquoted()}. The change is recorded, and the next one will finish saving it"
     }
   }
 }
 
 const extension = ".json"
+const pending_file = "pending.json"
 
 // Makes a store with an empty base.
 pub fn create(folder: Path) {
@@ -30,7 +44,12 @@ pub fn create(folder: Path) {
 // Returns all the scenarios as they were at one moment. It writes nothing.
 pub fn read(folder: Path) -> Tree {
   _lock = lock(folder, shared: true)
-  load(folder)
+  var tree = load(folder)
+  if pending_job(folder) is some(job) {
+    resume(edit tree, job, (_, _) => {})
+  }
+
+  tree
 }
 
 // Lets `change` add or edit the layer `name`, and saves that layer.
@@ -41,6 +60,16 @@ pub fn change_layer<E>(folder: Path, name: Name, change: fn(edit Tree) fails E) 
   save_layer(folder, name, tree.layers[name])
 }
 
+// Adopts or deletes a scenario.
+pub fn carry_out(folder: Path, job: Job) {
+  _lock = lock(folder, shared: false)
+  var tree = recover(folder)
+  job.check(tree)
+
+  io.save("{folder}/{pending_file}", "{json.encode(job)}\n")
+  finish(folder, edit tree, job) catch io.Error(error) { fail Problem.unfinished(error) }
+}
+
 // Takes an flock, which the kernel releases if the process dies. Everyone first passes a gate,
 // which a writer holds shut while it waits, so that a stream of readers can't keep it out for ever.
 fn lock(folder: Path, shared: Bool) -> io.Lock {
@@ -49,13 +78,45 @@ fn lock(folder: Path, shared: Bool) -> io.Lock {
   io.lock("{folder}/scenarios/", shared: shared)
 }
 
-// Loads the store for a writer.
+// Loads the store for a writer, and finishes what an earlier run left undone.
 fn recover(folder: Path) -> Tree {
   // A killed run may have renamed a file without syncing. Nothing may be built on that until it's
   // durable, or a power cut could keep the later change and lose the earlier one.
+  io.sync(folder)
   io.sync("{folder}/scenarios")
-  load(folder)
+  _ = file_changes.remove_temps("{folder}/scenarios")
+
+  var tree = load(folder)
+  if pending_job(folder) is some(job) { finish(folder, edit tree, job) }
+  tree
 }
+
+// Takes the recorded job's remaining steps on the disk, and then removes the record.
+fn finish(folder: Path, edit tree: Tree, job: Job) {
+  resume(edit tree, job, (stage, step) => match stage.layers.get(step.name) {
+    some(layer) => save_layer(folder, step.name, layer)
+    none => io.remove(layer_path(folder, step.name))
+  })
+
+  io.remove("{folder}/{pending_file}")
+}
+
+fn resume<E>(edit tree: Tree, job: Job, save: fn(Tree, Step) fails E) {
+  if job is :delete(name) and not tree.has(name) { return }  // Its last step was taken.
+  job.run(edit tree, save) catch Refusal(refusal) {
+    fail Problem.damaged(pending_file, refusal.text())
+  }
+}
+
+fn pending_job(folder: Path) -> Job? {
+  contents = io.read("{folder}/{pending_file}") catch io.Error { reason: :missing, .. } {
+    return none
+  }
+
+  json.decode_saved<Job>(contents) catch e { fail Problem.damaged(pending_file, "{e}") }
+}
+
+fn layer_path(folder: Path, name: Name) -> Path { "{folder}/scenarios/{name}{extension}" }
 
 fn layer_names(folder: Path) -> List<Name> {
   var names = List<Name>()
@@ -71,7 +132,7 @@ fn layer_names(folder: Path) -> List<Name> {
 fn load(folder: Path) -> Tree {
   var layers = Map<Name, Layer>()
   for name in layer_names(folder) {
-    contents = io.read("{folder}/scenarios/{name}{extension}")
+    contents = io.read(layer_path(folder, name))
     layers[name] = json.decode_saved<Layer>(contents) catch e {
       fail Problem.damaged("{name}{extension}", "{e}")
     }
@@ -104,5 +165,5 @@ fn stack(take layers: Map<Name, Layer>) -> Tree {
 }
 
 fn save_layer(folder: Path, name: Name, layer: Layer) {
-  io.save("{folder}/scenarios/{name}{extension}", "{json.encode(layer)}\n")
+  io.save(layer_path(folder, name), "{json.encode(layer)}\n")
 }
