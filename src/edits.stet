@@ -11,7 +11,8 @@ pub fn branch(edit tree: Tree, name: Name, parent: Name) {
 // Without a `unit_kg`, the item keeps the weight that it has in this scenario.
 pub fn set(edit tree: Tree, name: Name, item: Item, quantity: Quantity, unit_kg: Kilograms?) {
   tree.check_has(name)
-  weight = unit_kg else known_weight(tree, name, item) else fail Refusal.no_weight(name, item)
+  weight =
+    unit_kg else tree.find(name, item).line()?.unit_kg else fail Refusal.no_weight(name, item)
   tree.put(name, item, :carried(Line { quantity, unit_kg: weight }))
 }
 
@@ -30,8 +31,4 @@ pub fn reset(edit tree: Tree, name: Name, item: Item) {
   }
 
   tree.put(name, item, inherited)
-}
-
-fn known_weight(tree: Tree, name: Name, item: Item) -> Kilograms? {
-  if tree.find(name, item) is :carried(line) { line.unit_kg } else { none }
 }

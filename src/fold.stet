@@ -17,6 +17,9 @@ pub type Action =
 
 pub data Step { action: Action, name: Name }
 
+// What a job did, or would do.
+pub data Outcome { before: Tree, steps: List<Step>, after: Tree }
+
 // Fails if the job can't be done.
 pub fn Job.check(self, tree: Tree) {
   match self {

@@ -4,6 +4,7 @@ import io
 import system
 import ./cargo { Item, Kilograms, Quantity }
 import ./edits
+import ./fold { Job }
 import ./report
 import ./sheet
 import ./store
@@ -26,8 +27,8 @@ type Command =
   | show(scenario: Name)  // print a scenario's items and weight
   | diff(scenario: Name)  // print the entries in its layer
   | list  // print a line for each scenario
-  | adopt(scenario: Name)  // merge a scenario into its parent
-  | delete(scenario: Name)  // delete a scenario, and keep those on top of it
+  | adopt(scenario: Name, Reporting)  // merge a scenario into its parent
+  | delete(scenario: Name, Reporting)  // delete a scenario, and keep those on top of it
 
 data Branch {
   from: Name = base,  // the parent
@@ -37,9 +38,17 @@ data Weight {
   kg: Kilograms?,  // the weight of one unit, which a new item needs
 }
 
+data Reporting {
+  dry_run: Bool,  // print the report, and change nothing
+  brief: Bool,    // leave the items out of the report
+}
+
 Options is cli.Cli { store as "-s --store DIR", command as "COMMAND" }
 Branch is cli.Cli { from as "--from SCENARIO" }
 Weight is cli.Cli { kg as "--kg KG" }
+Reporting is cli.Cli { dry_run as "-n --dry-run" }
+
+data LostOutput { reason: Text }
 
 fn run(folder: Path, command: Command) {
   match command {
@@ -70,8 +79,24 @@ fn run(folder: Path, command: Command) {
       print(report.differences(tree, name))
     }
     :list => print(report.overview(store.read(folder)))
-    :adopt(name) => store.carry_out(folder, :adopt(name))
-    :delete(name) => store.carry_out(folder, :delete(name))
+    :adopt(name, reporting) => run_job(folder, :adopt(name), reporting)
+    :delete(name, reporting) => run_job(folder, :delete(name), reporting)
+  }
+}
+
+// The store is unlocked again before the report is printed, so a pager holds nobody up.
+fn run_job(folder: Path, job: Job, reporting: Reporting) {
+  outcome = if reporting.dry_run {
+    store.preview(folder, job)
+  } else {
+    store.carry_out(folder, job)
+  }
+
+  io.with_stdout(add => {
+    if reporting.dry_run { add("dry run: nothing is saved\n\n") }
+    report.comparison(outcome, reporting.brief, add)
+  }) catch e {
+    fail LostOutput { reason: e.unquoted() }
   }
 }
 
@@ -83,7 +108,9 @@ fn read_sheet(file: cli.FileOrDash) -> Text {
   contents.into_text() else fail sheet.BadSheet { message: "the sheet isn't UTF-8" }
 }
 
-fn print(text: Str) { io.with_stdout(add => add(text)) }
+fn print(text: Str) {
+  io.with_stdout(add => add(text)) catch e { fail LostOutput { reason: e.unquoted() } }
+}
 
 fn complain(exit_code: u8, message: Str) -> u8 {
   io.report(exit_code, "sealift: {system.unquoted_line(message)}")
@@ -98,6 +125,8 @@ fn main() -> u8 {
       sheet.BadSheet(bad) => complain(1, bad.message)
       store.Problem(problem) => complain(3, problem.text())
       io.Error(error) => complain(3, error.unquoted())
+      LostOutput(lost) =>
+        complain(4, "the command was done, but its output was lost: {lost.reason}")
     }
   }
 

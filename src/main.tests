@@ -204,6 +204,68 @@ test "a deletion changes no other figures" with scenarios {
   })
 }
 
+test "an adoption reports every scenario before and after" with scenarios {
+  with_plans(() => {
+    expect output("adopt lean") == """
+      shield late
+      fold base
+      prune lean
+
+      base                before             after
+        diesel  900 x 180.000 kg  700 x 180.000 kg
+        lime    40 x 1000.000 kg              none
+        tyres               none   8 x 2400.500 kg
+
+      late                before             after
+        diesel  950 x 180.000 kg  950 x 180.000 kg
+        lime    40 x 1000.000 kg  40 x 1000.000 kg
+
+      lean                before             after
+        diesel  700 x 180.000 kg  700 x 180.000 kg
+        tyres    8 x 2400.500 kg   8 x 2400.500 kg
+
+      leaner              before             after
+        diesel  700 x 180.000 kg  700 x 180.000 kg
+        tyres    4 x 2400.500 kg   4 x 2400.500 kg
+
+      scenario   kg before    kg after  figures
+      base      202000.000  145204.000  changed
+      late      211000.000  211000.000  unchanged
+      lean      145204.000  145204.000  unchanged
+      leaner    135602.000  135602.000  unchanged
+
+      """
+  })
+}
+
+test "a brief report has only the weights" with scenarios {
+  with_plans(() => {
+    expect output("delete lean --brief") == """
+      rebase leaner
+      erase lean
+
+      scenario   kg before    kg after  figures
+      base      202000.000  202000.000  unchanged
+      late      211000.000  211000.000  unchanged
+      lean      145204.000           -  deleted
+      leaner    135602.000  135602.000  unchanged
+
+      """
+    _ = output("adopt late")
+    expect output("adopt late --brief").starts_with("nothing to do\n")
+  })
+}
+
+test "a dry run prints the same report, and changes nothing" with scenarios {
+  with_plans(() => {
+    command = each("adopt lean", "delete lean")
+    was = reads.map(read => output(read))
+    preview = output("{command} --dry-run")
+    expect reads.map(read => output(read)) == was
+    expect preview == "dry run: nothing is saved\n\n{output(command)}"
+  })
+}
+
 test "a refused job isn't recorded" with scenarios {
   with_plans(() => {
     expect_error("adopt base", 1, "base has no parent")

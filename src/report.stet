@@ -1,7 +1,8 @@
 // The tables that the commands print.
 import unicode
-import ./cargo { kilograms_text, total_grams }
-import ./tree { Entry, Name, Tree, base }
+import ./cargo { Cargo, Item, Line, kilograms_text, total_grams }
+import ./fold { Outcome }
+import ./tree { Name, Tree, base }
 
 // One scenario's items, and their total weight.
 pub fn manifest(tree: Tree, name: Name) -> Text {
@@ -34,17 +35,52 @@ pub fn differences(tree: Tree, name: Name) -> Text {
   layer = tree.layers[name]
   var rows: List<List<Text>> = [["item", "inherited", "here"]]
   for item in layer.entries.keys().sorted() {
-    rows.push([item, figures(tree.find(layer.parent, item)), figures(layer.entries[item])])
+    inherited = tree.find(layer.parent, item)
+    rows.push([item, figures(inherited.line()), figures(layer.entries[item].line())])
   }
 
   unicode.format_table(rows, [:left, :right, :right])
 }
 
-fn figures(entry: Entry) -> Text {
-  match entry {
-    :carried(line) => "{line.quantity} x {line.unit_kg.text()} kg"
-    :removed => "none"
+// Reports a job: its steps, each scenario's items unless `is_brief`, and then their weights. It's
+// passed to `add` a scenario at a time, since all of it can be far larger than the store.
+pub fn comparison<E>(outcome: Outcome, is_brief: Bool, add: fn([u8]) fails E) {
+  for step in outcome.steps { add("{step.action.name} {step.name}\n") }
+  add(if outcome.steps.is_empty() { "nothing to do\n\n" } else { "\n" })
+
+  var summary: List<List<Text>> = [["scenario", "kg before", "kg after", "figures"]]
+  for name in in_tree_order(outcome.before) {
+    before = outcome.before.cargo(name)
+    weight = kilograms_text(total_grams(before))
+    if not outcome.after.has(name) {
+      if not is_brief { add(side_by_side(name, before, Map())) }
+      summary.push([name, weight, "-", "deleted"])
+      continue
+    }
+
+    after = outcome.after.cargo(name)
+    if not is_brief { add(side_by_side(name, before, after)) }
+    verdict = if before == after { "unchanged" } else { "changed" }
+    summary.push([name, weight, kilograms_text(total_grams(after)), verdict])
   }
+
+  add(unicode.format_table(summary, [:left, :right, :right, :left]))
+}
+
+fn side_by_side(name: Name, before: Cargo, after: Cargo) -> Text {
+  var items: List<Item> = before.keys() + after.keys().filter(item => not before.has(item))
+  items.sort()
+
+  var rows: List<List<Text>> = [[name, "before", "after"]]
+  for item in items {
+    rows.push(["  {item}", figures(before.get(item)), figures(after.get(item))])
+  }
+
+  unicode.format_table(rows, [:left, :right, :right]) + "\n"
+}
+
+fn figures(line: Line?) -> Text {
+  if line is some(carried) { "{carried.quantity} x {carried.unit_kg.text()} kg" } else { "none" }
 }
 
 fn in_tree_order(tree: Tree) -> List<Name> {

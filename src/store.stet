@@ -8,7 +8,7 @@
 import file_changes
 import io
 import json
-import ./fold { Job, Step }
+import ./fold { Job, Outcome, Step }
 import ./tree { Layer, Name, Refusal, Tree, base }
 
 pub type Problem =
@@ -61,13 +61,23 @@ pub fn change_layer<E>(folder: Path, name: Name, change: fn(edit Tree) fails E) 
 }
 
 // Adopts or deletes a scenario.
-pub fn carry_out(folder: Path, job: Job) {
+pub fn carry_out(folder: Path, job: Job) -> Outcome {
   _lock = lock(folder, shared: false)
-  var tree = recover(folder)
-  job.check(tree)
+  before = recover(folder)
+  job.check(before)
 
   io.save("{folder}/{pending_file}", "{json.encode(job)}\n")
-  finish(folder, edit tree, job) catch io.Error(error) { fail Problem.unfinished(error) }
+  var after = copy before
+  steps = finish(folder, edit after, job) catch io.Error(error) { fail Problem.unfinished(error) }
+  Outcome { before, steps, after }
+}
+
+// Works out what `carry_out` would do, and writes nothing.
+pub fn preview(folder: Path, job: Job) -> Outcome {
+  before = read(folder)
+  var after = copy before, steps = List<Step>()
+  job.run(edit after, (_, step) => steps.push(step))
+  Outcome { before, steps, after }
 }
 
 // Takes an flock, which the kernel releases if the process dies. Everyone first passes a gate,
@@ -87,18 +97,24 @@ fn recover(folder: Path) -> Tree {
   _ = file_changes.remove_temps("{folder}/scenarios")
 
   var tree = load(folder)
-  if pending_job(folder) is some(job) { finish(folder, edit tree, job) }
+  if pending_job(folder) is some(job) { _ = finish(folder, edit tree, job) }
   tree
 }
 
 // Takes the recorded job's remaining steps on the disk, and then removes the record.
-fn finish(folder: Path, edit tree: Tree, job: Job) {
-  resume(edit tree, job, (stage, step) => match stage.layers.get(step.name) {
-    some(layer) => save_layer(folder, step.name, layer)
-    none => io.remove(layer_path(folder, step.name))
+fn finish(folder: Path, edit tree: Tree, job: Job) -> List<Step> {
+  var steps = List<Step>()
+  resume(edit tree, job, (stage, step) => {
+    match stage.layers.get(step.name) {
+      some(layer) => save_layer(folder, step.name, layer)
+      none => io.remove(layer_path(folder, step.name))
+    }
+
+    steps.push(step)
   })
 
   io.remove("{folder}/{pending_file}")
+  steps
 }
 
 fn resume<E>(edit tree: Tree, job: Job, save: fn(Tree, Step) fails E) {

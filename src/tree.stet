@@ -13,6 +13,10 @@ pub const base: Name = "base"
 // What a layer says about an item. `removed` hides what the layers beneath it say.
 pub type Entry = carried(Line) | removed
 
+pub fn Entry.line(self) -> Line? {
+  if self is :carried(line) { line } else { none }
+}
+
 pub data Layer { parent: Name?, entries: Map<Item, Entry> }
 pub Layer is Json { is_saved = true }
 

@@ -11,3 +11,10 @@ longest=$(printf '%0250d' 0)
 "$PROGRAM" set "$longest" "drill rod, 3 m" 100
 "$PROGRAM" show "$longest" > out
 grep -q '^total weight  *2150.000$' out
+
+# A report that can't be written doesn't undo the adoption, and the exit code says which it was.
+code=0
+"$PROGRAM" adopt "$longest" > /dev/full 2> err || code=$?
+[ "$code" = 4 ]
+grep -q 'the command was done, but its output was lost' err
+"$PROGRAM" show base | cmp - out
