@@ -1,0 +1,108 @@
+#!/usr/bin/env python3
+"""Kills the built program with SIGKILL before each system call that changes the disk.
+
+After each kill it resolves the layer files by itself, ignoring pending.json, so the steps have to
+be right as they stand. Then it checks what the program's readers and its next writer make of them.
+"""
+import collections
+import json
+import os
+import pathlib
+import shutil
+import signal
+import subprocess
+import sys
+
+PROGRAM = os.environ["PROGRAM"]
+SETUP = """\
+init
+set base diesel 900 --kg 180
+set base lime 40 --kg 1000
+set base salt 5 --kg 25
+branch mid
+set mid lime 30
+branch lean --from mid
+set lean diesel 700
+remove lean lime
+set lean tyres 8 --kg 2400.5
+branch late --from mid
+set late diesel 700
+branch plain --from mid
+branch leaner --from lean
+set leaner diesel 900
+branch side
+"""
+
+
+def run(store, command):
+    return subprocess.check_output([PROGRAM, "--store", store, *command.split()], text=True)
+
+
+def layers(store):
+    files = pathlib.Path(store, "scenarios").glob("*.json")
+    return {file.stem: json.loads(file.read_text()) for file in files}
+
+
+def figures(store):
+    saved = layers(store)
+
+    def resolve(name):
+        layer = saved[name]
+        inherited = resolve(layer["parent"]) if "parent" in layer else {}
+        entries = {**inherited, **layer["entries"]}
+        return {item: entry for item, entry in entries.items() if entry != "removed"}
+
+    return {name: resolve(name) for name in saved}
+
+
+def fresh_copy(name):
+    shutil.rmtree(name, ignore_errors=True)
+    return shutil.copytree("start", name)
+
+
+def observe(store):
+    """Returns what a reader sees, and then the layers that a later edit leaves."""
+    listing = run(store, "list")
+    run(store, "set base diesel 1")
+    assert not os.path.exists(f"{store}/pending.json")
+    assert all(name.endswith(".json") for name in os.listdir(f"{store}/scenarios"))
+    return listing, layers(store)
+
+
+def kill_everywhere(command, expected_after):
+    done = fresh_copy("done")
+    run(done, command)
+    assert figures(done) == expected_after
+    outcomes = [observe(fresh_copy("untouched")), observe(done)]
+
+    seen = collections.Counter()
+    for calls in ["pwrite64", "fsync", "?renameat,?renameat2", "unlinkat"]:
+        for count in range(1, 1000):
+            store = fresh_copy("killed")
+            strace = ["strace", "-f", "-o", "/dev/null", "-e", f"inject={calls}:signal=KILL:when={count}"]
+            ran = subprocess.run(
+                [*strace, PROGRAM, "--store", store, *command.split()], stdout=subprocess.DEVNULL
+            )
+            if ran.returncode == 0:
+                break
+            where = f"{command}, killed at {calls} {count}"
+            assert ran.returncode == -signal.SIGKILL, where
+            assert figures(store) in (before, expected_after), where
+            outcome = observe(store)
+            assert outcome in outcomes, where
+            seen[outcomes.index(outcome)] += 1
+
+    assert seen[0] and seen[1], f"{command}: the kills didn't reach both sides of it"
+
+
+if not shutil.which("strace") or subprocess.run(["strace", "-o", "/dev/null", "true"]).returncode:
+    pathlib.Path(os.environ["SKIP_FILE"]).write_text("this needs strace, and leave to use it")
+    sys.exit(0)
+
+for line in SETUP.splitlines():
+    run("start", line)
+before = figures("start")
+
+kill_everywhere("adopt lean", {**before, "mid": before["lean"]})
+kill_everywhere("adopt mid", {**before, "base": before["mid"]})
+kill_everywhere("delete mid", {name: cargo for name, cargo in before.items() if name != "mid"})
