@@ -3,6 +3,7 @@
 // A job may be cut off after any step. So the steps are ordered to leave every scenario's figures
 // right at each one, and running the job again from there ends as an unbroken run would have.
 import json { Json }
+import ./cargo { Item }
 import ./tree { Layer, Name, Refusal, Tree }
 
 pub type Job = adopt(Name) | delete(Name)
@@ -22,6 +23,11 @@ pub data Outcome { before: Tree, steps: List<Step>, after: Tree }
 
 // Fails if the job can't be done.
 pub fn Job.check(self, tree: Tree) {
+  // Any scenario that has a parent can be adopted or deleted.
+  claim match self {
+    :adopt(name) | :delete(name) => fails == (tree.layers.get(name)?.parent is none)
+  }
+
   match self {
     :adopt(name) => _ = tree.parent(name)
     :delete(name) => {
@@ -31,8 +37,46 @@ pub fn Job.check(self, tree: Tree) {
   }
 }
 
+// Whether `stage` is one that this job may leave on the disk, if it began with `was`.
+pub spec fn Job.allows(self, was: Tree, stage: Tree) -> Bool {
+  match self {
+    :adopt(chosen) => was.layers.get(chosen)?.parent is some(receiver)
+      and stage.keeps_others(was, receiver)
+      and (stage.matches(receiver, was, receiver) or stage.matches(receiver, was, chosen))
+    :delete(doomed) => stage.keeps_others(was, doomed)
+      and (not stage.layers.has(doomed) or stage.matches(doomed, was, doomed))
+  }
+}
+
 // Calls `save` after each step, with the whole tree as that step left it.
 pub fn Job.run<E>(self, edit tree: Tree, save: fn(Tree, Step) fails E) {
+  // At every step, the other scenarios have exactly their old figures, and the one that receives an
+  // adoption has either all of its old figures or all of the adopted ones.
+  claim before hand_over(stage, _, _) { @allows(old tree, stage) }
+
+  // No scenario ever regains an item, except the receiver, from an adopted scenario that ships it.
+  claim before hand_over(stage, _, _) {
+    every name: Name {
+      every item: Item {
+        if (old tree).resolved(name, item) is :removed
+            and stage.resolved(name, item) is :carried(_) {
+          self is :adopt(chosen)
+            and (old tree).layers.get(chosen)?.parent == name
+            and (old tree).resolved(chosen, item) is :carried(_)
+        }
+      }
+    }
+  }
+
+  // A job that ends has done its work.
+  claim if succeeds {
+    @allows(old tree, tree) and match self {
+      :adopt(chosen) => (old tree).layers.get(chosen)?.parent is some(receiver)
+        and tree.matches(receiver, old tree, chosen)
+      :delete(doomed) => not tree.has(doomed)
+    }
+  }
+
   @check(tree)
   match self {
     :adopt(name) => adopt(edit tree, name, save)
@@ -42,18 +86,57 @@ pub fn Job.run<E>(self, edit tree: Tree, save: fn(Tree, Step) fails E) {
 
 // Gives `chosen`'s parent the figures that `chosen` has, and changes nobody else's.
 fn adopt<E>(edit tree: Tree, chosen: Name, save: fn(Tree, Step) fails E) {
-  receiver = copy tree.parent(chosen)
-  children = tree.children(receiver)
-
-  for name in children {
-    rewrite(edit tree, Step { action: :shield, name }, shielded(tree, name, chosen), save)
+  claim before hand_over(stage, _, _) { Job.adopt(chosen).allows(old tree, stage) }
+  claim if succeeds {
+    (old tree).layers.get(chosen)?.parent is some(receiver)
+      and tree.keeps_others(old tree, receiver)
+      and tree.matches(receiver, old tree, chosen)
   }
+
+  receiver = copy tree.parent(chosen)
+  shield_children(edit tree, receiver, chosen, save)
 
   // This is the only step that changes any figures, and it's a single write.
   folded = pruned(tree, merged(tree.layers[receiver], tree.layers[chosen]))
-  rewrite(edit tree, Step { action: :fold, name: receiver }, folded, save)
+  prove every item: Item { tree.through(folded, item) == tree.resolved(chosen, item) }
+  prove every item: Item {
+    tree.resolved(receiver, item) == tree.resolved(chosen, item) or tree.is_covered(receiver, item)
+  }
 
-  for name in children {
+  rewrite(edit tree, Step { action: :fold, name: copy receiver }, folded, save)
+  prove tree.keeps_others(old tree, receiver) and tree.matches(receiver, old tree, chosen)
+
+  prune_children(edit tree, receiver, save)
+}
+
+fn shield_children<E>(edit tree: Tree, receiver: Name, chosen: Name, save: fn(Tree, Step) fails E) {
+  require tree.layers.get(chosen)?.parent == receiver
+  claim before hand_over(stage, _, _) { stage.keeps_all(old tree) }
+  claim tree.keeps_all(old tree) and has_same_parents(tree, old tree)
+  claim if succeeds {
+    every _, layer in tree.layers {
+      if layer.parent == receiver { is_shielded(layer, old tree, receiver, chosen) }
+    }
+  }
+
+  children = tree.children(receiver)
+  for done, name in children {
+    invariant tree.keeps_all(old tree) and has_same_parents(tree, old tree)
+    invariant every i in 0..done {
+      tree.layers.get(children[i]) is some(layer) and is_shielded(layer, old tree, receiver, chosen)
+    }
+
+    rewrite(edit tree, Step { action: :shield, name }, shielded(tree, name, chosen), save)
+  }
+}
+
+fn prune_children<E>(edit tree: Tree, parent: Name, save: fn(Tree, Step) fails E) {
+  claim before hand_over(stage, _, _) { stage.keeps_all(old tree) }
+  claim tree.keeps_all(old tree)
+
+  for name in tree.children(parent) {
+    invariant tree.keeps_all(old tree)
+
     rewrite(edit tree, Step { action: :prune, name }, pruned(tree, tree.layers[name]), save)
   }
 }
@@ -62,32 +145,73 @@ fn adopt<E>(edit tree: Tree, chosen: Name, save: fn(Tree, Step) fails E) {
 // parent.
 fn delete<E>(edit tree: Tree, doomed: Name, save: fn(Tree, Step) fails E) {
   require tree.has(doomed)
+  claim before hand_over(stage, _, _) { Job.delete(doomed).allows(old tree, stage) }
+  claim if succeeds { tree.keeps_others(old tree, doomed) and not tree.has(doomed) }
+
+  children = tree.children(doomed)
 
   // A child gets its new parent and its new entries in the same write.
-  for name in tree.children(doomed) {
+  for done, name in children {
+    invariant tree.has(doomed) and tree.keeps_all(old tree)
+    invariant every child: Name {
+      (tree.layers.get(child)?.parent == doomed) == children[done..].has(child)
+    }
+
     rebased = pruned(tree, merged(tree.layers[doomed], tree.layers[name]))
     rewrite(edit tree, Step { action: :rebase, name }, rebased, save)
   }
 
   tree.erase(doomed)
-  save(tree, Step { action: :erase, name: doomed })
+  hand_over(tree, Step { action: :erase, name: doomed }, save)
 }
 
 // Takes one step, unless it has nothing to do.
 fn rewrite<E>(edit tree: Tree, step: Step, take layer: Layer, save: fn(Tree, Step) fails E) {
+  proved require tree.can_replace(step.name, layer)
+  claim tree.is_replacement(old tree, step.name, old layer)
+  claim before hand_over(stage, _, _) { stage.is_replacement(old tree, step.name, old layer) }
+
   if layer == tree.layers[step.name] { return }
   tree.replace(step.name, layer)
-  save(tree, step)
+  hand_over(tree, step, save)
+}
+
+// Every call of `save` goes through here, so that the claims above can name it.
+fn hand_over<E>(stage: Tree, step: Step, save: fn(Tree, Step) fails E) { save(stage, step) }
+
+spec fn has_same_parents(tree: Tree, was: Tree) -> Bool {
+  every name: Name {
+    tree.layers.has(name) == was.layers.has(name)
+      and tree.layers.get(name)?.parent == was.layers.get(name)?.parent
+  }
+}
+
+// Whether the layer has its own entry for each item on which `receiver` and `chosen` differ.
+spec fn is_shielded(layer: Layer, tree: Tree, receiver: Name, chosen: Name) -> Bool {
+  every item: Item {
+    layer.entries.has(item) or tree.resolved(receiver, item) == tree.resolved(chosen, item)
+  }
 }
 
 // Returns `sibling`'s layer, with an entry of its own for each item that it inherits and `chosen`
 // changes. For an item that `chosen` adds, that entry is a removal.
 fn shielded(tree: Tree, sibling: Name, chosen: Name) -> Layer {
+  require tree.has(sibling) and tree.has(chosen)
+  claim result.parent == tree.layers[sibling].parent
+  claim every item: Item { tree.through(result, item) == tree.resolved(sibling, item) }
+  claim if result.parent is some(receiver) and tree.layers[chosen].parent == receiver {
+    is_shielded(result, tree, receiver, chosen)
+  }
+
   var layer = copy tree.layers[sibling]
   for item, entry in tree.layers[chosen].entries {
     if layer.entries.has(item) { continue }
     inherited = tree.find(layer.parent, item)
     if inherited != entry { layer.entries[item] = inherited }
+  }
+
+  prove every item, entry in tree.layers[chosen].entries {
+    layer.entries.has(item) or entry == tree.beneath(layer.parent, item)
   }
 
   layer
@@ -96,6 +220,11 @@ fn shielded(tree: Tree, sibling: Name, chosen: Name) -> Layer {
 // Returns one layer that says what the two say together. Removals are kept like any other entry,
 // since a layer further down may still carry the item.
 fn merged(lower: Layer, upper: Layer) -> Layer {
+  claim result.parent == lower.parent
+  claim every item: Item {
+    result.entries.get(item) == (upper.entries.get(item) else lower.entries.get(item))
+  }
+
   var layer = copy lower
   for item, entry in upper.entries { layer.entries[item] = entry }
   layer
@@ -103,6 +232,10 @@ fn merged(lower: Layer, upper: Layer) -> Layer {
 
 // Returns the layer without the entries that it would inherit anyway.
 fn pruned(tree: Tree, layer: Layer) -> Layer {
+  claim result.parent == layer.parent
+  claim every item: Item { tree.through(result, item) == tree.through(layer, item) }
+  claim every item, entry in result.entries { entry != tree.beneath(layer.parent, item) }
+
   entries = layer.entries.filter((item, entry) => entry != tree.find(layer.parent, item))
   Layer { parent: layer.parent, entries }
 }

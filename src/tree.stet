@@ -1,4 +1,6 @@
 // The scenarios, each of which is a layer of differences from its parent.
+part tree_proofs
+
 import json { Json }
 import ./cargo { Cargo, Item, Line, is_plain_name }
 
@@ -69,6 +71,48 @@ pub spec fn Tree.beneath(self, parent: Name?, item: Item) -> Entry {
   if parent is some(name) { @resolved(name, item) } else { :removed }
 }
 
+// What a scenario would resolve an item to, if this were its layer.
+pub spec fn Tree.through(self, layer: Layer, item: Item) -> Entry {
+  layer.entries.get(item) else @beneath(layer.parent, item)
+}
+
+// Whether every child of `name` has its own entry for the item, so that none inherits it.
+pub spec fn Tree.is_covered(self, name: Name, item: Item) -> Bool {
+  every _, layer in @layers {
+    if layer.parent == name { layer.entries.has(item) }
+  }
+}
+
+// Whether these trees differ in no layer but `name`.
+pub spec fn Tree.differs_only_in(self, other: Tree, name: Name) -> Bool {
+  identical(@ranks, other.ranks) and every each_name: Name {
+    each_name == name or identical(@layers.get(each_name), other.layers.get(each_name))
+  }
+}
+
+// Whether `name` has exactly the figures that `source` has in `was`.
+pub spec fn Tree.matches(self, name: Name, was: Tree, source: Name) -> Bool {
+  @layers.has(name) and every item: Item { @resolved(name, item) == was.resolved(source, item) }
+}
+
+// Whether every scenario but `changed` has exactly the figures that it has in `was`.
+pub spec fn Tree.keeps_others(self, was: Tree, changed: Name) -> Bool {
+  every name: Name {
+    if name != changed {
+      @layers.has(name) == was.layers.has(name)
+        and every item: Item { @resolved(name, item) == was.resolved(name, item) }
+    }
+  }
+}
+
+// Whether every scenario has exactly the figures that it has in `was`.
+pub spec fn Tree.keeps_all(self, was: Tree) -> Bool {
+  every name: Name {
+    @layers.has(name) == was.layers.has(name)
+      and every item: Item { @resolved(name, item) == was.resolved(name, item) }
+  }
+}
+
 pub fn Tree.has(self, name: Name) -> Bool { @layers.has(name) }
 
 pub fn Tree.check_has(self, name: Name) {
@@ -135,6 +179,10 @@ pub fn Tree.children(self, name: Name) -> List<Name> {
     result.has(child) == (@layers.get(child) is some(layer) and layer.parent == name)
   }
 
+  claim every j in 0..result.size {
+    every i in 0..j { result[i] != result[j] }
+  }
+
   var children = List<Name>()
   for child, layer in @layers {
     if layer.parent == name { children.push(child) }
@@ -162,17 +210,56 @@ pub fn Tree.put(edit self, name: Name, item: Item, entry: Entry) {
   }
 }
 
-// Swaps a layer for one that has the same parent, or a parent further down.
-pub fn Tree.replace(edit self, name: Name, take layer: Layer) {
-  proved require @has(name)
-  proved require if layer.parent is some(parent) { @has(parent) and @rank(parent) < @rank(name) }
+// A new layer must lie on something further down, and any figure that it changes must be hidden
+// from all the children.
+pub spec fn Tree.can_replace(self, name: Name, layer: Layer) -> Bool {
+  @layers.has(name)
+    and (if layer.parent is some(parent) {
+      @layers.has(parent) and @rank(parent) < @rank(name)
+    } else {
+      true
+    })
+    and every item: Item {
+      @through(layer, item) == @resolved(name, item) or @is_covered(name, item)
+    }
+}
 
+// Whether this is `was` with `layer` in the place of `name`'s, and no other figures changed.
+pub spec fn Tree.is_replacement(self, was: Tree, name: Name, layer: Layer) -> Bool {
+  @differs_only_in(was, name)
+    and @layers.get(name) == layer
+    and @keeps_others(was, name)
+    and every item: Item { @resolved(name, item) == was.through(layer, item) }
+}
+
+pub fn Tree.replace(edit self, name: Name, take layer: Layer) {
+  proved require @can_replace(name, layer)
+  claim @is_replacement(old self, name, old layer)
+
+  spec was = self
   @layers[name] = layer
+  prove every other: Name {
+    every item: Item {
+      @resolved(other, item)
+        == if other == name { was.through(@layers[name], item) } else { was.resolved(other, item) }
+    }
+  } by {
+    after_replacing(was, self, name, other, item)
+  }
 }
 
 // Removes a layer that nothing lies on.
 pub fn Tree.erase(edit self, name: Name) {
   proved require every _, layer in @layers { layer.parent != name }
+  claim not @has(name) and @keeps_others(old self, name)
 
+  spec was = self
   @layers.swap_remove(name)
+  prove every other: Name {
+    every item: Item {
+      other == name or @resolved(other, item) == was.resolved(other, item)
+    }
+  } by {
+    after_erasing(was, self, name, other, item)
+  }
 }
