@@ -181,5 +181,9 @@ fn stack(take layers: Map<Name, Layer>) -> Tree {
 }
 
 fn save_layer(folder: Path, name: Name, layer: Layer) {
-  io.save(layer_path(folder, name), "{json.encode(layer)}\n")
+  contents = "{json.encode(layer)}\n"
+
+  // A larger file could be written but never read back, which would lock everyone out.
+  if contents.size > json.max_size { fail io.error(layer_path(folder, name), :too_large) }
+  io.save(layer_path(folder, name), contents)
 }
