@@ -1,7 +1,7 @@
 // These tests run the real main on a simulated machine.
 import server/scenarios {
-  CommandResult, check_all_or_nothing, check_concurrent, read_file, remove_file, run_command,
-  write_file,
+  CommandResult, check_all_or_nothing, check_concurrent, power_loss, read_file, remove_file,
+  run_command, write_file,
 }
 
 // Runs a command that has to succeed, and returns what it prints.
@@ -311,6 +311,23 @@ test "whatever fails, a deletion is made whole or not at all" with scenarios {
   with_plans(() => {
     expect output("branch leanest --from lean") == ""
     check_all_or_nothing("delete lean", reads: reads + ["show leanest"])
+  })
+}
+
+test "an interrupted adoption neither swallows a later edit nor blocks one" with scenarios {
+  with_plans(() => {
+    (old_base, new_base) = (output("show base"), output("show lean"))
+    ran = simulate(() => run_command("adopt lean --brief"))
+    seen = output("show base")
+    expect seen == new_base or (seen == old_base and ran.exit_code != 0)
+
+    expect output("set lean diesel 1") == ""
+    power_loss()
+    expect output("show base") == seen
+    expect output("diff lean").contains(" 1 x 180.000 kg")
+
+    // Late keeps an entry for lime only if the adoption happened.
+    expect output("diff late").contains("lime") == (seen == new_base)
   })
 }
 

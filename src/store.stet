@@ -41,7 +41,7 @@ pub fn create(folder: Path) {
   save_layer(folder, base, Layer { parent: none, entries: Map() })
 }
 
-// Returns all the scenarios as they were at one moment. It writes nothing.
+// Returns all the scenarios as they were at one moment. It changes no file.
 pub fn read(folder: Path) -> Tree {
   _lock = lock(folder, shared: true)
   var tree = load(folder)
@@ -90,12 +90,7 @@ fn lock(folder: Path, shared: Bool) -> io.Lock {
 
 // Loads the store for a writer, and finishes what an earlier run left undone.
 fn recover(folder: Path) -> Tree {
-  // A killed run may have renamed a file without syncing. Nothing may be built on that until it's
-  // durable, or a power cut could keep the later change and lose the earlier one.
-  io.sync(folder)
-  io.sync("{folder}/scenarios")
   _ = file_changes.remove_temps("{folder}/scenarios")
-
   var tree = load(folder)
   if pending_job(folder) is some(job) { _ = finish(folder, edit tree, job) }
   tree
@@ -146,6 +141,11 @@ fn layer_names(folder: Path) -> List<Name> {
 }
 
 fn load(folder: Path) -> Tree {
+  // An interrupted run may have renamed a file without syncing. Nothing may be shown or built on
+  // that until it's durable, or a power cut could take back what someone has already relied on.
+  io.sync(folder)
+  io.sync("{folder}/scenarios")
+
   var layers = Map<Name, Layer>()
   for name in layer_names(folder) {
     contents = io.read(layer_path(folder, name))
