@@ -158,6 +158,9 @@ fn delete<E>(edit tree: Tree, doomed: Name, save: fn(Tree, Step) fails E) {
     }
 
     rebased = pruned(tree, merged(tree.layers[doomed], tree.layers[name]))
+
+    // The child's figures don't change, so nothing on top of it needs a shield.
+    prove every item: Item { tree.through(rebased, item) == tree.resolved(name, item) }
     rewrite(edit tree, Step { action: :rebase, name }, rebased, save)
   }
 
