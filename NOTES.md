@@ -19,3 +19,20 @@
 4. An interrupted command leaves nothing half made that could change what a later command does.
 5. A change that I was told is done is never lost, even if others work on the store at once.
 6. The report's quantities and total weights are exact.
+
+## Other rules
+- Adopting a second branch makes the parent exactly that branch, so it undoes what the first
+  adoption changed, and brings back an item that the first removed if the second still ships it.
+- An adoption prunes every redundant entry of the receiver and of its direct children. A deletion
+  prunes the children that it moves. An edit never prunes another layer.
+- `set` or `remove` saves no entry if the parent already says the same.
+- A quantity is a whole number from 0 up. An item with quantity 0 is still listed, and isn't removed.
+- A unit weight has at most three decimal places.
+- Names are compared exactly, and sorted by their bytes. They can't be empty, have control
+  characters, or begin or end with a space. A scenario's has at most 250 bytes, no slash and no dot
+  in front.
+- A sheet changes only the items that it lists. One bad or repeated row refuses all of it.
+- Base can't be adopted or deleted.
+- A command waits for as long as another one holds the store.
+- If any layer is damaged or has lost its parent, every command refuses the store.
+- A layer's file has to be under 1 GiB, which is as much as the JSON reader takes.
