@@ -68,6 +68,12 @@ pub fn Job.run<E>(self, edit tree: Tree, save: fn(Tree, Step) fails E) {
     }
   }
 
+  // It fails only if the scenario has no parent or a save fails, and it never hides a failed save.
+  claim match self {
+    :adopt(name) | :delete(name) =>
+      fails == ((old tree).layers.get(name)?.parent is none or hand_over failed _)
+  }
+
   // A job that ends has done its work.
   claim if succeeds {
     @allows(old tree, tree) and match self {
@@ -84,9 +90,24 @@ pub fn Job.run<E>(self, edit tree: Tree, save: fn(Tree, Step) fails E) {
   }
 }
 
+// Runs the job on a copy of the tree, and saves nothing.
+pub fn Job.rehearse(self, take before: Tree) -> Outcome {
+  // Where no save can fail or hang, a valid job always gets to its end.
+  claim terminates
+  claim never panics
+  claim match self {
+    :adopt(name) | :delete(name) => fails == ((old before).layers.get(name)?.parent is none)
+  }
+
+  var after = copy before, steps = List<Step>()
+  @run(edit after, (_, step) => steps.push(step))
+  Outcome { before, steps, after }
+}
+
 // Gives `chosen`'s parent the figures that `chosen` has, and changes nobody else's.
 fn adopt<E>(edit tree: Tree, chosen: Name, save: fn(Tree, Step) fails E) {
   claim before hand_over(stage, _, _) { Job.adopt(chosen).allows(old tree, stage) }
+  claim fails == ((old tree).layers.get(chosen)?.parent is none or hand_over failed _)
   claim if succeeds {
     (old tree).layers.get(chosen)?.parent is some(receiver)
       and tree.keeps_others(old tree, receiver)
@@ -113,6 +134,7 @@ fn shield_children<E>(edit tree: Tree, receiver: Name, chosen: Name, save: fn(Tr
   require tree.layers.get(chosen)?.parent == receiver
   claim before hand_over(stage, _, _) { stage.keeps_all(old tree) }
   claim tree.keeps_all(old tree) and has_same_parents(tree, old tree)
+  claim fails == (hand_over failed _)
   claim if succeeds {
     every _, layer in tree.layers {
       if layer.parent == receiver { is_shielded(layer, old tree, receiver, chosen) }
@@ -126,6 +148,7 @@ fn shield_children<E>(edit tree: Tree, receiver: Name, chosen: Name, save: fn(Tr
       tree.layers.get(children[i]) is some(layer) and is_shielded(layer, old tree, receiver, chosen)
     }
 
+    prove tree.has(name) and tree.has(chosen)
     rewrite(edit tree, Step { action: :shield, name }, shielded(tree, name, chosen), save)
   }
 }
@@ -133,6 +156,7 @@ fn shield_children<E>(edit tree: Tree, receiver: Name, chosen: Name, save: fn(Tr
 fn prune_children<E>(edit tree: Tree, parent: Name, save: fn(Tree, Step) fails E) {
   claim before hand_over(stage, _, _) { stage.keeps_all(old tree) }
   claim tree.keeps_all(old tree)
+  claim fails == (hand_over failed _)
 
   for name in tree.children(parent) {
     invariant tree.keeps_all(old tree)
@@ -146,6 +170,7 @@ fn prune_children<E>(edit tree: Tree, parent: Name, save: fn(Tree, Step) fails E
 fn delete<E>(edit tree: Tree, doomed: Name, save: fn(Tree, Step) fails E) {
   require tree.has(doomed)
   claim before hand_over(stage, _, _) { Job.delete(doomed).allows(old tree, stage) }
+  claim fails == (hand_over failed _)
   claim if succeeds { tree.keeps_others(old tree, doomed) and not tree.has(doomed) }
 
   children = tree.children(doomed)
@@ -173,6 +198,7 @@ fn rewrite<E>(edit tree: Tree, step: Step, take layer: Layer, save: fn(Tree, Ste
   proved require tree.can_replace(step.name, layer)
   claim tree.is_replacement(old tree, step.name, old layer)
   claim before hand_over(stage, _, _) { stage.is_replacement(old tree, step.name, old layer) }
+  claim fails == (hand_over failed _)
 
   if layer == tree.layers[step.name] { return }
   tree.replace(step.name, layer)
@@ -235,6 +261,7 @@ fn merged(lower: Layer, upper: Layer) -> Layer {
 
 // Returns the layer without the entries that it would inherit anyway.
 fn pruned(tree: Tree, layer: Layer) -> Layer {
+  require if layer.parent is some(parent) { tree.has(parent) }
   claim result.parent == layer.parent
   claim every item: Item { tree.through(result, item) == tree.through(layer, item) }
   claim every item, entry in result.entries { entry != tree.beneath(layer.parent, item) }

@@ -73,12 +73,7 @@ pub fn carry_out(folder: Path, job: Job) -> Outcome {
 }
 
 // Works out what `carry_out` would do, and writes nothing.
-pub fn preview(folder: Path, job: Job) -> Outcome {
-  before = read(folder)
-  var after = copy before, steps = List<Step>()
-  job.run(edit after, (_, step) => steps.push(step))
-  Outcome { before, steps, after }
-}
+pub fn preview(folder: Path, job: Job) -> Outcome { job.rehearse(read(folder)) }
 
 // Takes an flock, which the kernel releases if the process dies. Everyone first passes a gate,
 // which a writer holds shut while it waits, so that a stream of readers can't keep it out for ever.

@@ -132,6 +132,8 @@ pub fn Tree.find(self, top: Name?, item: Item) -> Entry {
   var next: read Name? = top
   while next is some(name) {
     invariant @beneath(next, item) == @beneath(top, item)
+    invariant if next is some(at) { @has(at) }
+    decreases if next is some(at) { @rank(at) + 1 } else { 0 }
 
     layer = @layers[name]
     if layer.entries.get(item) is some(entry) { return entry }
