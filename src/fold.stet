@@ -68,6 +68,11 @@ pub fn Job.run<E>(self, edit tree: Tree, save: fn(Tree, Step) fails E) {
     }
   }
 
+  // Each step changes only the layer that it names, and no change is left without a step. So a
+  // caller that saves just that layer each time has exactly these stages on its disk.
+  claim before hand_over(stage, step, _) { follows_last_stage(stage, step.name, old tree) }
+  claim if succeeds { is_last_stage(tree, old tree) }
+
   // It fails only if the scenario has no parent or a save fails, and it never hides a failed save.
   claim match self {
     :adopt(name) | :delete(name) =>
@@ -108,6 +113,8 @@ pub fn Job.rehearse(self, take before: Tree) -> Outcome {
 fn adopt<E>(edit tree: Tree, chosen: Name, save: fn(Tree, Step) fails E) {
   claim before hand_over(stage, _, _) { Job.adopt(chosen).allows(old tree, stage) }
   claim fails == ((old tree).layers.get(chosen)?.parent is none or hand_over failed _)
+  claim before hand_over(stage, step, _) { follows_last_stage(stage, step.name, old tree) }
+  claim if succeeds { is_last_stage(tree, old tree) }
   claim if succeeds {
     (old tree).layers.get(chosen)?.parent is some(receiver)
       and tree.keeps_others(old tree, receiver)
@@ -135,6 +142,8 @@ fn shield_children<E>(edit tree: Tree, receiver: Name, chosen: Name, save: fn(Tr
   claim before hand_over(stage, _, _) { stage.keeps_all(old tree) }
   claim tree.keeps_all(old tree) and has_same_parents(tree, old tree)
   claim fails == (hand_over failed _)
+  claim before hand_over(stage, step, _) { follows_last_stage(stage, step.name, old tree) }
+  claim if succeeds { is_last_stage(tree, old tree) }
   claim if succeeds {
     every _, layer in tree.layers {
       if layer.parent == receiver { is_shielded(layer, old tree, receiver, chosen) }
@@ -144,6 +153,7 @@ fn shield_children<E>(edit tree: Tree, receiver: Name, chosen: Name, save: fn(Tr
   children = tree.children(receiver)
   for done, name in children {
     invariant tree.keeps_all(old tree) and has_same_parents(tree, old tree)
+    invariant is_last_stage(tree, old tree)
     invariant every i in 0..done {
       tree.layers.get(children[i]) is some(layer) and is_shielded(layer, old tree, receiver, chosen)
     }
@@ -157,9 +167,12 @@ fn prune_children<E>(edit tree: Tree, parent: Name, save: fn(Tree, Step) fails E
   claim before hand_over(stage, _, _) { stage.keeps_all(old tree) }
   claim tree.keeps_all(old tree)
   claim fails == (hand_over failed _)
+  claim before hand_over(stage, step, _) { follows_last_stage(stage, step.name, old tree) }
+  claim if succeeds { is_last_stage(tree, old tree) }
 
   for name in tree.children(parent) {
     invariant tree.keeps_all(old tree)
+    invariant is_last_stage(tree, old tree)
 
     rewrite(edit tree, Step { action: :prune, name }, pruned(tree, tree.layers[name]), save)
   }
@@ -171,6 +184,8 @@ fn delete<E>(edit tree: Tree, doomed: Name, save: fn(Tree, Step) fails E) {
   require tree.has(doomed)
   claim before hand_over(stage, _, _) { Job.delete(doomed).allows(old tree, stage) }
   claim fails == (hand_over failed _)
+  claim before hand_over(stage, step, _) { follows_last_stage(stage, step.name, old tree) }
+  claim if succeeds { is_last_stage(tree, old tree) }
   claim if succeeds { tree.keeps_others(old tree, doomed) and not tree.has(doomed) }
 
   children = tree.children(doomed)
@@ -178,6 +193,7 @@ fn delete<E>(edit tree: Tree, doomed: Name, save: fn(Tree, Step) fails E) {
   // A child gets its new parent and its new entries in the same write.
   for done, name in children {
     invariant tree.has(doomed) and tree.keeps_all(old tree)
+    invariant is_last_stage(tree, old tree)
     invariant every child: Name {
       (tree.layers.get(child)?.parent == doomed) == children[done..].has(child)
     }
@@ -199,6 +215,8 @@ fn rewrite<E>(edit tree: Tree, step: Step, take layer: Layer, save: fn(Tree, Ste
   claim tree.is_replacement(old tree, step.name, old layer)
   claim before hand_over(stage, _, _) { stage.is_replacement(old tree, step.name, old layer) }
   claim fails == (hand_over failed _)
+  claim before hand_over(stage, taken, _) { follows_last_stage(stage, taken.name, old tree) }
+  claim if succeeds { is_last_stage(tree, old tree) }
 
   if layer == tree.layers[step.name] { return }
   tree.replace(step.name, layer)
@@ -207,6 +225,17 @@ fn rewrite<E>(edit tree: Tree, step: Step, take layer: Layer, save: fn(Tree, Ste
 
 // Every call of `save` goes through here, so that the claims above can name it.
 fn hand_over<E>(stage: Tree, step: Step, save: fn(Tree, Step) fails E) { save(stage, step) }
+
+// Whether `tree` has the layers that were last handed over, or `start`'s if none have been.
+spec fn is_last_stage(tree: Tree, start: Tree) -> Bool {
+  (hand_over never called and identical(tree, start))
+    or (last hand_over(stage, _, _) returned _ and identical(tree, stage))
+}
+
+spec fn follows_last_stage(tree: Tree, changed: Name, start: Tree) -> Bool {
+  (hand_over never called and tree.differs_only_in(start, changed))
+    or (last hand_over(stage, _, _) returned _ and tree.differs_only_in(stage, changed))
+}
 
 spec fn has_same_parents(tree: Tree, was: Tree) -> Bool {
   every name: Name {

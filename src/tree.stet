@@ -254,6 +254,7 @@ pub fn Tree.replace(edit self, name: Name, take layer: Layer) {
 pub fn Tree.erase(edit self, name: Name) {
   proved require every _, layer in @layers { layer.parent != name }
   claim not @has(name) and @keeps_others(old self, name)
+  claim @differs_only_in(old self, name)
 
   spec was = self
   @layers.swap_remove(name)
