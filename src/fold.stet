@@ -88,6 +88,16 @@ pub fn Job.run<E>(self, edit tree: Tree, save: fn(Tree, Step) fails E) {
     }
   }
 
+  // It leaves no redundant entry in the receiver or its children, or in a child that it moves.
+  claim if succeeds {
+    match self {
+      :adopt(chosen) => (old tree).layers.get(chosen)?.parent is some(receiver)
+        and tree.is_pruned(receiver)
+        and has_pruned_children(tree, old tree, receiver)
+      :delete(doomed) => has_pruned_children(tree, old tree, doomed)
+    }
+  }
+
   @check(tree)
   match self {
     :adopt(name) => adopt(edit tree, name, save)
@@ -119,6 +129,8 @@ fn adopt<E>(edit tree: Tree, chosen: Name, save: fn(Tree, Step) fails E) {
     (old tree).layers.get(chosen)?.parent is some(receiver)
       and tree.keeps_others(old tree, receiver)
       and tree.matches(receiver, old tree, chosen)
+      and tree.is_pruned(receiver)
+      and has_pruned_children(tree, old tree, receiver)
   }
 
   receiver = copy tree.parent(chosen)
@@ -133,6 +145,8 @@ fn adopt<E>(edit tree: Tree, chosen: Name, save: fn(Tree, Step) fails E) {
 
   rewrite(edit tree, Step { action: :fold, name: copy receiver }, folded, save)
   prove tree.keeps_others(old tree, receiver) and tree.matches(receiver, old tree, chosen)
+  prove tree.is_pruned(receiver)
+  prove has_same_parents(tree, old tree)
 
   prune_children(edit tree, receiver, save)
 }
@@ -169,13 +183,30 @@ fn prune_children<E>(edit tree: Tree, parent: Name, save: fn(Tree, Step) fails E
   claim fails == (hand_over failed _)
   claim before hand_over(stage, step, _) { follows_last_stage(stage, step.name, old tree) }
   claim if succeeds { is_last_stage(tree, old tree) }
+  claim identical(tree.layers.get(parent), (old tree).layers.get(parent))
+  claim if succeeds { has_pruned_children(tree, old tree, parent) }
 
-  for name in tree.children(parent) {
+  children = tree.children(parent)
+  for done, name in children {
     invariant tree.keeps_all(old tree)
+    invariant identical(tree.layers.get(parent), (old tree).layers.get(parent))
+    invariant every i in 0..done { tree.is_pruned(children[i]) }
     invariant is_last_stage(tree, old tree)
 
+    spec was = tree
     rewrite(edit tree, Step { action: :prune, name }, pruned(tree, tree.layers[name]), save)
+    prove tree.keeps_all(was)
+    prove tree.is_pruned(name)
+    prove every i in 0..done { tree.is_pruned(children[i]) } by {
+      stays_pruned(was, tree, name, children[i])
+    }
   }
+
+  prove every name, layer in (old tree).layers {
+    if layer.parent == parent { children.has(name) }
+  }
+
+  prove every name in children { tree.is_pruned(name) }
 }
 
 // Removes the scenario `doomed`, and changes nobody else's figures. Its children move to its
@@ -187,6 +218,7 @@ fn delete<E>(edit tree: Tree, doomed: Name, save: fn(Tree, Step) fails E) {
   claim before hand_over(stage, step, _) { follows_last_stage(stage, step.name, old tree) }
   claim if succeeds { is_last_stage(tree, old tree) }
   claim if succeeds { tree.keeps_others(old tree, doomed) and not tree.has(doomed) }
+  claim if succeeds { has_pruned_children(tree, old tree, doomed) }
 
   children = tree.children(doomed)
 
@@ -194,6 +226,7 @@ fn delete<E>(edit tree: Tree, doomed: Name, save: fn(Tree, Step) fails E) {
   for done, name in children {
     invariant tree.has(doomed) and tree.keeps_all(old tree)
     invariant is_last_stage(tree, old tree)
+    invariant every i in 0..done { tree.is_pruned(children[i]) }
     invariant every child: Name {
       (tree.layers.get(child)?.parent == doomed) == children[done..].has(child)
     }
@@ -202,10 +235,25 @@ fn delete<E>(edit tree: Tree, doomed: Name, save: fn(Tree, Step) fails E) {
 
     // The child's figures don't change, so nothing on top of it needs a shield.
     prove every item: Item { tree.through(rebased, item) == tree.resolved(name, item) }
+    spec was = tree
     rewrite(edit tree, Step { action: :rebase, name }, rebased, save)
+    prove tree.keeps_all(was)
+    prove tree.is_pruned(name)
+    prove every i in 0..done { tree.is_pruned(children[i]) } by {
+      stays_pruned(was, tree, name, children[i])
+    }
   }
 
+  spec rebased_all = tree
   tree.erase(doomed)
+  prove every name in children { tree.is_pruned(name) } by {
+    stays_pruned(rebased_all, tree, doomed, name)
+  }
+
+  prove every name, layer in (old tree).layers {
+    if layer.parent == doomed { children.has(name) }
+  }
+
   hand_over(tree, Step { action: :erase, name: doomed }, save)
 }
 
@@ -213,6 +261,7 @@ fn delete<E>(edit tree: Tree, doomed: Name, save: fn(Tree, Step) fails E) {
 fn rewrite<E>(edit tree: Tree, step: Step, take layer: Layer, save: fn(Tree, Step) fails E) {
   proved require tree.can_replace(step.name, layer)
   claim tree.is_replacement(old tree, step.name, old layer)
+  claim if (old tree).repeats_nothing(old layer) { tree.is_pruned(step.name) }
   claim before hand_over(stage, _, _) { stage.is_replacement(old tree, step.name, old layer) }
   claim fails == (hand_over failed _)
   claim before hand_over(stage, taken, _) { follows_last_stage(stage, taken.name, old tree) }
@@ -235,6 +284,20 @@ spec fn is_last_stage(tree: Tree, start: Tree) -> Bool {
 spec fn follows_last_stage(tree: Tree, changed: Name, start: Tree) -> Bool {
   (hand_over never called and tree.differs_only_in(start, changed))
     or (last hand_over(stage, _, _) returned _ and tree.differs_only_in(stage, changed))
+}
+
+// Whether no scenario that lay directly on `parent` in `was` has a redundant entry in `tree`.
+spec fn has_pruned_children(tree: Tree, was: Tree, parent: Name) -> Bool {
+  every name, layer in was.layers {
+    if layer.parent == parent { tree.is_pruned(name) }
+  }
+}
+
+// Rewriting or erasing one layer makes no entry redundant in another, if the figures stay the same.
+proof fn stays_pruned(was: Tree, now: Tree, changed: Name, name: Name) {
+  require now.differs_only_in(was, changed) and name != changed and was.is_pruned(name)
+  require now.keeps_all(was) or (now.keeps_others(was, changed) and not now.layers.has(changed))
+  claim now.is_pruned(name)
 }
 
 spec fn has_same_parents(tree: Tree, was: Tree) -> Bool {
@@ -293,7 +356,7 @@ fn pruned(tree: Tree, layer: Layer) -> Layer {
   require if layer.parent is some(parent) { tree.has(parent) }
   claim result.parent == layer.parent
   claim every item: Item { tree.through(result, item) == tree.through(layer, item) }
-  claim every item, entry in result.entries { entry != tree.beneath(layer.parent, item) }
+  claim tree.repeats_nothing(result)
 
   entries = layer.entries.filter((item, entry) => entry != tree.find(layer.parent, item))
   Layer { parent: layer.parent, entries }

@@ -83,6 +83,15 @@ pub spec fn Tree.is_covered(self, name: Name, item: Item) -> Bool {
   }
 }
 
+// Whether the layer has no entry that only repeats what it would inherit.
+pub spec fn Tree.repeats_nothing(self, layer: Layer) -> Bool {
+  every item, entry in layer.entries { entry != @beneath(layer.parent, item) }
+}
+
+pub spec fn Tree.is_pruned(self, name: Name) -> Bool {
+  @layers.get(name) is some(layer) and @repeats_nothing(layer)
+}
+
 // Whether these trees differ in no layer but `name`.
 pub spec fn Tree.differs_only_in(self, other: Tree, name: Name) -> Bool {
   identical(@ranks, other.ranks) and every each_name: Name {
