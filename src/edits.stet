@@ -3,6 +3,15 @@ import ./cargo { Item, Kilograms, Line, Quantity }
 import ./tree { Layer, Name, Refusal, Tree }
 
 pub fn branch(edit tree: Tree, name: Name, parent: Name) {
+  claim fails == ((old tree).has(name) or not (old tree).has(parent))
+  claim if succeeds {
+    tree.layers.get(name) is some(layer) and layer.parent == parent and layer.entries.is_empty()
+  }
+
+  claim every other: Name {
+    other == name or identical(tree.layers.get(other), (old tree).layers.get(other))
+  }
+
   tree.check_has(parent)
   if tree.has(name) { fail Refusal.name_taken(name) }
   tree.add(name, Layer { parent, entries: Map() })
@@ -10,6 +19,21 @@ pub fn branch(edit tree: Tree, name: Name, parent: Name) {
 
 // Without a `unit_kg`, the item keeps the weight that it has in this scenario.
 pub fn set(edit tree: Tree, name: Name, item: Item, quantity: Quantity, unit_kg: Kilograms?) {
+  claim fails
+    == (not (old tree).has(name)
+      or (unit_kg is none and (old tree).resolved(name, item) is :removed))
+
+  // A weight that's given always wins. Otherwise it's this scenario's own, and not its parent's.
+  claim if succeeds {
+    tree.resolved(name, item) is :carried(line)
+      and tree.is_edit(old tree, name, item, :carried(line))
+      and line.quantity == quantity
+      and match unit_kg {
+        some(given) => line.unit_kg == given
+        none => (old tree).resolved(name, item) is :carried(had) and line.unit_kg == had.unit_kg
+      }
+  }
+
   tree.check_has(name)
   weight =
     unit_kg else tree.find(name, item).line()?.unit_kg else fail Refusal.no_weight(name, item)
@@ -17,6 +41,9 @@ pub fn set(edit tree: Tree, name: Name, item: Item, quantity: Quantity, unit_kg:
 }
 
 pub fn remove(edit tree: Tree, name: Name, item: Item) {
+  claim fails == ((old tree).resolved(name, item) is :removed)
+  claim if succeeds { tree.is_edit(old tree, name, item, :removed) }
+
   tree.check_has(name)
   if tree.find(name, item) is :removed { fail Refusal.no_item(name, item) }
   tree.put(name, item, :removed)
@@ -24,6 +51,15 @@ pub fn remove(edit tree: Tree, name: Name, item: Item) {
 
 // Drops what a layer says about an item, so that the item follows the parent again.
 pub fn reset(edit tree: Tree, name: Name, item: Item) {
+  claim succeeds
+    == ((old tree).layers.get(name) is some(layer)
+      and layer.parent is some(parent)
+      and (layer.entries.has(item) or (old tree).resolved(parent, item) is :carried(_)))
+  claim if succeeds {
+    (old tree).layers.get(name)?.parent is some(parent)
+      and tree.is_edit(old tree, name, item, (old tree).resolved(parent, item))
+  }
+
   parent = tree.parent(name)
   inherited = tree.find(parent, item)
   if inherited is :removed and not tree.layers[name].entries.has(item) {

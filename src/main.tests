@@ -86,6 +86,32 @@ test "an item that's reset follows the parent again" with scenarios {
   })
 }
 
+test "a weight that's given replaces the old one, and otherwise the scenario keeps its own"
+    with scenarios {
+  with_plans(() => {
+    // Lean has its own entry for diesel, and late inherits its lime.
+    expect output("set lean diesel 700 --kg 200") == ""
+    expect output("set lean diesel 10") == ""
+    expect output("set leaner diesel 11") == ""
+    write_file("weights.csv", "item,quantity,unit_kg\ndiesel,950,0\nlime,40,25\n")
+    write_file("counts.csv", "item,quantity,unit_kg\ndiesel,12,\nlime,13,\n")
+    expect output("load late weights.csv") == ""
+    expect output("load late counts.csv") == ""
+
+    expect output("show lean").contains(" 10   200.000   2000.000\n")
+    expect output("diff leaner").contains(" 11 x 200.000 kg\n")
+    expect output("diff late") == """
+      item           inherited            here
+      diesel  900 x 180.000 kg   12 x 0.000 kg
+      lime    40 x 1000.000 kg  13 x 25.000 kg
+
+      """
+
+    // A removed item's weight is gone, though the parent still has one.
+    expect_error("set lean lime 1", 1, "lime is new to lean, so it needs a unit weight")
+  })
+}
+
 test "a refused edit says why, and changes nothing" with scenarios {
   with_plans(() => {
     was = read_file("plans/scenarios/lean.json")

@@ -122,7 +122,25 @@ pub spec fn Tree.keeps_all(self, was: Tree) -> Bool {
   }
 }
 
-pub fn Tree.has(self, name: Name) -> Bool { @layers.has(name) }
+// Whether this is `was` with `name` resolving `item` to `entry`, and no other entry touched. The
+// layer mentions the item only if it has to.
+pub spec fn Tree.is_edit(self, was: Tree, name: Name, item: Item, entry: Entry) -> Bool {
+  @differs_only_in(was, name)
+    and @layers.get(name) is some(layer)
+    and was.layers.get(name) is some(earlier)
+    and layer.parent == earlier.parent
+    and @resolved(name, item) == entry
+    and layer.entries.has(item) == (entry != was.beneath(layer.parent, item))
+    and every other: Item {
+      other == item or layer.entries.get(other) == earlier.entries.get(other)
+    }
+}
+
+pub fn Tree.has(self, name: Name) -> Bool {
+  claim result == @layers.has(name)
+
+  @layers.has(name)
+}
 
 pub fn Tree.check_has(self, name: Name) {
   if not @has(name) { fail Refusal.no_scenario(name) }
@@ -213,12 +231,16 @@ pub fn Tree.add(edit self, name: Name, take layer: Layer) {
 // Makes a scenario resolve an item to `entry`. The layer keeps that only if it's a difference.
 pub fn Tree.put(edit self, name: Name, item: Item, entry: Entry) {
   require @has(name)
+  claim @is_edit(old self, name, item, entry)
 
+  spec was = self
   if entry == @find(@layers[name].parent, item) {
     @layers[name].entries.swap_remove(item)
   } else {
     @layers[name].entries[item] = entry
   }
+
+  proof below_a_change(was, self, name, @layers[name].parent, item)
 }
 
 // A new layer must lie on something further down, and any figure that it changes must be hidden

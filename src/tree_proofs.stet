@@ -29,3 +29,14 @@ proof fn after_erasing(was: Tree, now: Tree, erased: Name, name: Name, item: Ite
     after_erasing(was, now, erased, parent, item)
   }
 }
+
+proof fn below_a_change(was: Tree, now: Tree, changed: Name, top: Name?, item: Item) {
+  require now.differs_only_in(was, changed)
+  require if top is some(name) { now.rank(name) < now.rank(changed) }
+  claim now.beneath(top, item) == was.beneath(top, item)
+  decreases if top is some(name) { now.rank(name) + 1 } else { 0 }
+
+  if top is some(name) and now.layers.get(name) is some(layer) {
+    below_a_change(was, now, changed, layer.parent, item)
+  }
+}
