@@ -17,25 +17,28 @@ fn expect_error(command: Str, exit_code: Int, message: Str) {
 
 fn with_empty_machine(scene: fn()) { scenarios.run(main, autostart: false, scene) }
 
-// Runs a scene on a store in which late and lean lie on base, and leaner on lean.
+// Makes a store in which late and lean lie on base, and leaner on lean.
+fn make_plans(folder: Str) {
+  for command in [
+    "init",
+    "set base diesel 900 --kg 180",
+    "set base lime 40 --kg 1000",
+    "branch late",
+    "set late diesel 950",
+    "branch lean",
+    "set lean diesel 700",
+    "remove lean lime",
+    "set lean tyres 8 --kg 2400.5",
+    "branch leaner --from lean",
+    "set leaner tyres 4",
+  ] {
+    expect output("--store {folder} {command}") == ""
+  }
+}
+
 fn with_plans(scene: fn()) {
   with_empty_machine(() => {
-    for command in [
-      "init",
-      "set base diesel 900 --kg 180",
-      "set base lime 40 --kg 1000",
-      "branch late",
-      "set late diesel 950",
-      "branch lean",
-      "set lean diesel 700",
-      "remove lean lime",
-      "set lean tyres 8 --kg 2400.5",
-      "branch leaner --from lean",
-      "set leaner tyres 4",
-    ] {
-      expect output(command) == ""
-    }
-
+    make_plans("plans")
     scene()
   })
 }
@@ -354,6 +357,64 @@ test "an interrupted adoption neither swallows a later edit nor blocks one" with
 
     // Late keeps an entry for lime only if the adoption happened.
     expect output("diff late").contains("lime") == (seen == new_base)
+  })
+}
+
+// The store's files, which are none where they're missing.
+fn saved_files(folder: Str) -> List<Text?> {
+  layers = ["base", "late", "lean", "leaner", "next"].map(name => "scenarios/{name}.json")
+  (layers + ["pending.json"]).map(file => read_file("{folder}/{file}"))
+}
+
+// Expects a command to treat plans, where a job was interrupted, just as it treats `twin`.
+fn expect_as_on_twin(command: Str) {
+  was = saved_files("plans")
+  expect run_command(command) == run_command("--store twin {command}")
+
+  is_reader = ["list", "show", "diff", "--dry-run"].any(word => command.contains(word))
+  expect saved_files("plans") == if is_reader { was } else { saved_files("twin") }
+}
+
+test "every command that follows a recorded job acts as if that had been finished" with scenarios {
+  with_plans(() => {
+    job = each("adopt", "delete")
+    write_file("plans/pending.json", "\{\"{job}\":\"lean\"}")
+    make_plans("twin")
+    _ = output("--store twin {job} lean")
+
+    for reader in ["list", "show base", "diff late", "diff leaner"] { expect_as_on_twin(reader) }
+    for next in ["adopt late", "adopt lean", "adopt leaner", "delete late", "delete lean"] {
+      expect_as_on_twin("{next} --dry-run")
+    }
+
+    expect_as_on_twin(
+      each(
+        "adopt late",
+        "adopt lean",
+        "adopt leaner",
+        "delete late",
+        "delete lean",
+        "branch lean",
+        "branch next --from leaner",
+        "set base lime 41 --kg 1000",
+        "remove late lime",
+        "reset leaner diesel",
+      )
+    )
+  })
+}
+
+test "wherever a job is cut off, the next one starts from all of it or none" with scenarios {
+  with_plans(() => {
+    (first, next) = each(("adopt lean", "delete late"), ("delete lean", "adopt late"))
+    make_plans("twin")
+    ran = simulate(() => run_command("{first} --brief"))
+    if ran.exit_code == 0 or output("list") != output("--store twin list") {
+      _ = output("--store twin {first}")
+    }
+
+    expect_as_on_twin("{next} --dry-run")
+    expect_as_on_twin(next)
   })
 }
 

@@ -43,6 +43,8 @@ pub fn create(folder: Path) {
 
 // Returns all the scenarios as they were at one moment. It changes no file.
 pub fn read(folder: Path) -> Tree {
+  claim never uses files except [files.read, io.lock, io.sync]
+
   _lock = lock(folder, shared: true)
   var tree = load(folder)
   if pending_job(folder) is some(job) {
@@ -54,6 +56,8 @@ pub fn read(folder: Path) -> Tree {
 
 // Lets `change` add or edit the layer `name`, and saves that layer.
 pub fn change_layer<E>(folder: Path, name: Name, change: fn(edit Tree) fails E) {
+  claim if succeeds { is_nothing_pending() }
+
   _lock = lock(folder, shared: false)
   var tree = recover(folder)
   change(edit tree)
@@ -62,18 +66,26 @@ pub fn change_layer<E>(folder: Path, name: Name, change: fn(edit Tree) fails E) 
 
 // Adopts or deletes a scenario.
 pub fn carry_out(folder: Path, job: Job) -> Outcome {
+  // One job's record never replaces that of another, which would then never be finished.
+  claim before record(_, _) { is_nothing_pending() }
+
   _lock = lock(folder, shared: false)
   before = recover(folder)
   job.check(before)
 
-  io.save("{folder}/{pending_file}", "{json.encode(job)}\n")
+  record(folder, job)
   var after = copy before
   steps = finish(folder, edit after, job) catch io.Error(error) { fail Problem.unfinished(error) }
   Outcome { before, steps, after }
 }
 
 // Works out what `carry_out` would do, and writes nothing.
-pub fn preview(folder: Path, job: Job) -> Outcome { job.rehearse(read(folder)) }
+pub fn preview(folder: Path, job: Job) -> Outcome {
+  // It sees the store only as every other reader does.
+  claim never uses files except [read]
+
+  job.rehearse(read(folder))
+}
 
 // Takes an flock, which the kernel releases if the process dies. Everyone first passes a gate,
 // which a writer holds shut while it waits, so that a stream of readers can't keep it out for ever.
@@ -113,6 +125,11 @@ fn resume<E>(edit tree: Tree, job: Job, save: fn(Tree, Step) fails E) {
     fail Problem.damaged(pending_file, refusal.text())
   }
 }
+
+// Whether this run has looked for an earlier job's record, and finished the job if there was one.
+spec fn is_nothing_pending() -> Bool { last pending_job returned none or finish returned _ }
+
+fn record(folder: Path, job: Job) { io.save("{folder}/{pending_file}", "{json.encode(job)}\n") }
 
 fn pending_job(folder: Path) -> Job? {
   contents = io.read("{folder}/{pending_file}") catch io.Error { reason: :missing, .. } {

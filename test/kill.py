@@ -55,18 +55,20 @@ def figures(store):
     return {name: resolve(name) for name in saved}
 
 
-def fresh_copy(name):
+def fresh_copy(name, source="start"):
     shutil.rmtree(name, ignore_errors=True)
-    return shutil.copytree("start", name)
+    return shutil.copytree(source, name)
 
 
 def observe(store):
-    """Returns what a reader sees, and then the layers that a later edit leaves."""
-    listing = run(store, "list")
-    run(store, "set base diesel 1")
-    assert not os.path.exists(f"{store}/pending.json")
-    assert all(name.endswith(".json") for name in os.listdir(f"{store}/scenarios"))
-    return listing, layers(store)
+    """Returns what readers see, and what each kind of later change prints and leaves."""
+    seen = [run(store, "list"), run(store, "adopt side --dry-run")]
+    for command in ["set base diesel 1", "adopt side", "delete plain"]:
+        later = fresh_copy("later", store)
+        seen += [run(later, command), layers(later)]
+        assert not os.path.exists(f"{later}/pending.json")
+        assert all(name.endswith(".json") for name in os.listdir(f"{later}/scenarios"))
+    return seen
 
 
 def kill_everywhere(command, expected_after):
