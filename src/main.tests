@@ -267,6 +267,48 @@ test "an adoption reports every scenario before and after" with scenarios {
   })
 }
 
+test "a deletion's report has the deleted items before, and none after" with scenarios {
+  with_plans(() => {
+    _ = output("delete late")
+    expect output("delete lean") == """
+      rebase leaner
+      erase lean
+
+      base                before             after
+        diesel  900 x 180.000 kg  900 x 180.000 kg
+        lime    40 x 1000.000 kg  40 x 1000.000 kg
+
+      lean                before  after
+        diesel  700 x 180.000 kg   none
+        tyres    8 x 2400.500 kg   none
+
+      leaner              before             after
+        diesel  700 x 180.000 kg  700 x 180.000 kg
+        tyres    4 x 2400.500 kg   4 x 2400.500 kg
+
+      scenario   kg before    kg after  figures
+      base      202000.000  202000.000  unchanged
+      lean      145204.000           -  deleted
+      leaner    135602.000  135602.000  unchanged
+
+      """
+  })
+}
+
+test "a report says that the figures changed, even if the weight didn't" with scenarios {
+  with_plans(() => {
+    rows = each(
+      "lime,removed,\nsalt,40,1000",  // another item
+      "lime,80,500",                  // other packing
+      "diesel,1000,\nlime,22,",       // other quantities
+      "salt,0,25",                    // none of a new item
+    )
+    write_file("even.csv", "item,quantity,unit_kg\n{rows}\n")
+    expect output("branch even") == "" and output("load even even.csv") == ""
+    expect output("adopt even --brief").contains("\nbase      202000.000  202000.000  changed\n")
+  })
+}
+
 test "a brief report has only the weights" with scenarios {
   with_plans(() => {
     expect output("delete lean --brief") == """
