@@ -3,6 +3,7 @@ import server/scenarios {
   CommandResult, check_all_or_nothing, check_concurrent, power_loss, read_file, remove_file,
   run_command, write_file,
 }
+import ./model { Model, Request }
 
 // Runs a command that has to succeed, and returns what it prints.
 fn output(command: Str) -> Text {
@@ -478,4 +479,49 @@ test "two commands at once act as if one ran after the other" (
   second: Concurrent,
 ) with scenarios {
   with_plans(() => check_concurrent(first.arguments, second.arguments, reads: reads))
+}
+
+fn single_spaced(text: Str) -> Text {
+  text.lines().map(line => line.words().list().join(" ") + "\n").join("")
+}
+
+// A tree in which c lies on b, b on a, and a and d on base, so that most requests are valid.
+const opening: List<Request> = [
+  :set(:base, :diesel, 2, :bag),
+  :set(:base, :lime, 1, :sack),
+  :branch(:a, :base),
+  :branch(:b, :a),
+  :branch(:c, :b),
+  :branch(:d, :base),
+  :set(:a, :diesel, 1, :sack),
+  :remove(:b, :lime),
+]
+
+type Requests = List<Request> where it.size <= 24
+
+test "every command agrees with a plain model" (requests: Requests) with scenarios {
+  with_empty_machine(() => {
+    expect output("init") == ""
+    var plain = Model.new()
+    for request in opening + requests {
+      ran = run_command(request.arguments(), input: request.input())
+      next = plain.after(request)
+      expect ran.exit_code == if next is none { 1 } else { 0 }
+      if next is some(changed) {
+        if request is :adopt(_) | :delete(_) {
+          (_, report) = ran.stdout.cut_text("\n\n")
+          expect single_spaced(report else "") == plain.report(changed)
+        }
+
+        plain = changed
+      }
+
+      expect single_spaced(output("list")) == plain.list()
+    }
+
+    for name in plain.names() {
+      expect single_spaced(output("show {name.name}")) == plain.show(name)
+      expect single_spaced(output("diff {name.name}")) == plain.diff(name)
+    }
+  })
 }
