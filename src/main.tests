@@ -1,7 +1,7 @@
 // These tests run the real main on a simulated machine.
 import server/scenarios {
-  CommandResult, check_all_or_nothing, check_concurrent, power_loss, read_file, remove_file,
-  run_command, write_file,
+  CommandResult, HostProcess, check_all_or_nothing, check_concurrent, power_loss, read_file,
+  remove_file, run_command, set_disk_fault, start_command, wait, write_file,
 }
 import ./model { Model, Request }
 
@@ -463,6 +463,34 @@ test "wherever a job is cut off, the next one starts from all of it or none" wit
 
 test "two edits at once are both kept" with scenarios {
   with_plans(() => check_concurrent("set lean diesel 600", "remove lean tyres", reads: reads))
+}
+
+test "a stream of readers can't keep a writer out" with scenarios {
+  with_plans(() => {
+    // A reader syncs twice while it holds the store, so with these each overlaps the next few.
+    set_disk_fault(:slow(1s))
+    var readers: List<HostProcess> = [start_command("show base")]
+    wait(500ms)
+    writer = start_command(each("set base diesel 700", "adopt lean"))
+    for _ in 0..6 {
+      wait(500ms)
+      readers.push(start_command("show base"))
+    }
+
+    // Every reader that came after the writer waited for it, and so saw its change.
+    for process in readers + [writer] { expect process.wait_for_exit(5m) == 0 }
+    expect readers.map(reader => reader.stdout().contains(" 700 "))
+      == [false, true, true, true, true, true, true]
+  })
+}
+
+test "readers don't wait for each other" with scenarios {
+  with_plans(() => {
+    set_disk_fault(:slow(1s))
+    readers = reads.map(read => start_command(read))
+    wait(3s)
+    expect readers.all(reader => reader.exit_code() == 0)
+  })
 }
 
 table Concurrent | arguments: Str {
