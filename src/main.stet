@@ -10,6 +10,9 @@ import ./sheet
 import ./store
 import ./tree { Name, Refusal, base }
 
+// Only these two write a file's contents, so no layer gets past `save_layer`'s limit on its size.
+claim never uses io.save except [store.save_layer, store.record]
+
 // Keeps versions of a sea shipment, each as differences from another, and folds one into its
 // parent.
 data Options {

@@ -193,9 +193,15 @@ fn stack(take layers: Map<Name, Layer>) -> Tree {
 }
 
 fn save_layer(folder: Path, name: Name, layer: Layer) {
-  contents = "{json.encode(layer)}\n"
-
   // A larger file could be written but never read back, which would lock everyone out.
-  if contents.size > json.max_size { fail io.error(layer_path(folder, name), :too_large) }
-  io.save(layer_path(folder, name), contents)
+  claim before io.save(_, contents, _) { contents.size <= json.max_size }
+
+  io.save(layer_path(folder, name), encode(folder, name, layer, json.max_size))
+}
+
+// Returns the contents of a layer's file.
+fn encode(folder: Path, name: Name, layer: Layer, max_bytes: Int) -> Text {
+  contents = "{json.encode(layer)}\n"
+  if contents.size > max_bytes { fail io.error(layer_path(folder, name), :too_large) }
+  contents
 }
