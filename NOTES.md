@@ -35,4 +35,5 @@
 - Base can't be adopted or deleted.
 - A command waits for as long as another one holds the store.
 - If any layer is damaged or has lost its parent, every command refuses the store.
-- A layer's file has to be under 1 GiB, which is as much as the JSON reader takes.
+- A layer's file has to be under 1 GiB, which is as much as the JSON reader takes. An edit, adoption
+  or deletion that would write a larger one changes nothing, and exits with 3, as does its dry run.

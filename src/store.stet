@@ -69,9 +69,13 @@ pub fn carry_out(folder: Path, job: Job) -> Outcome {
   // One job's record never replaces that of another, which would then never be finished.
   claim before record(_, _) { is_nothing_pending() }
 
+  // A job that's too large ever to be finished isn't recorded.
+  claim before record(_, _) { check_fits returned _ }
+
   _lock = lock(folder, shared: false)
   before = recover(folder)
   job.check(before)
+  check_fits(folder, before, job, json.max_size)
 
   record(folder, job)
   var after = copy before
@@ -84,7 +88,31 @@ pub fn preview(folder: Path, job: Job) -> Outcome {
   // It sees the store only as every other reader does.
   claim never uses files except [read]
 
-  job.rehearse(read(folder))
+  before = read(folder)
+  check_fits(folder, before, job, json.max_size)
+  job.rehearse(before)
+}
+
+// Fails if the job would write a layer of more than `max_bytes`. That has to be known before the
+// job is recorded, or every later writer would try to finish it, and fail.
+fn check_fits(folder: Path, tree: Tree, job: Job, max_bytes: Int) {
+  // A step only writes items that two layers mention, so nearly every store can skip the rehearsal.
+  if tree.layers.all((_, layer) => 2 * size_bound(layer) <= max_bytes) { return }
+
+  var rehearsal = copy tree
+  job.run(edit rehearsal, (stage, step) => {
+    if stage.layers.get(step.name) is some(layer) {
+      _ = encode(folder, step.name, layer, max_bytes)
+    }
+  })
+}
+
+// No file that mentions just this layer's items is larger, whatever its parent and figures are.
+// JSON writes a byte of a name as six at most, and the rest of an entry takes under 100.
+fn size_bound(layer: Layer) -> Int {
+  var bytes = 6 * 250 + 100
+  for item, _ in layer.entries { bytes += 6 * item.size + 100 }
+  bytes
 }
 
 // Takes an flock, which the kernel releases if the process dies. Everyone first passes a gate,

@@ -48,3 +48,11 @@ assert run("set base lime 10") == DONE
 assert BASE.stat().st_size == GIB - 1
 assert run("set base lime 100") == TOO_LARGE
 assert BASE.stat().st_size == GIB - 1
+
+# An adoption that would outgrow the limit is refused before it's recorded, so work can go on.
+assert run("branch more") == DONE
+assert run("set more lime 100") == DONE
+assert run("adopt more --brief --dry-run") == TOO_LARGE
+assert run("adopt more --brief") == TOO_LARGE
+assert not os.path.exists("plans/pending.json")
+assert run("set more lime 99") == DONE
