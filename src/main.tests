@@ -175,6 +175,10 @@ test "one bad row refuses the whole sheet" with scenarios {
     }
 
     expect_error("load late -", 1, "the sheet needs a header with item, quantity and unit_kg")
+    write_file("bad.csv", "\"item,quantity,unit_kg\n")
+    expect_error("load late bad.csv", 1, "a quote isn't closed, on line 1")
+    write_file("bad.csv", concat(["item,quantity,unit_kg\nkj", [u8(0xf8)], "tt,1,1\n"]))
+    expect_error("load late bad.csv", 1, "the sheet isn't UTF-8")
     expect_error("load late nil.csv", 1, "nil.csv: no such file or folder")
     expect output("diff late") == was
   })
@@ -212,6 +216,42 @@ test "a damaged store is refused, and not guessed at" with scenarios {
     remove_file("plans/scenarios/base.json")
     expect_error("show late", 3, "the store is damaged: base.json: it's missing, or has a parent")
     expect_error("init", 3, "there's already a store here")
+  })
+}
+
+test "no command passes over a file that it can't read, or writes beside one" with scenarios {
+  with_plans(() => {
+    (file, contents, reason) = each(
+      ("pending.json", `{"adopt":"le`, "must be JSON, but ends too soon"),
+      ("pending.json", `{"delete":"base"}`, "base is the bottom layer, so it can't be deleted"),
+      ("scenarios/next.json", "", "must be JSON, but is empty"),
+      ("scenarios/ next.json", `{"parent":"base","entries":{}}`, "that isn't a scenario's name"),
+      ("scenarios/base.json", `{"parent":"late","entries":{}}`, "it's missing, or has a parent"),
+    )
+    write_file("plans/{file}", contents)
+    was = saved_files("plans")
+    for command in [
+      "list",
+      "set late lime 1",
+      "adopt lean",
+      "delete lean",
+      "adopt lean --dry-run",
+    ] {
+      expect_error(command, 3, "the store is damaged: {file.trim_prefix("scenarios/")}: {reason}")
+    }
+
+    expect saved_files("plans") == was
+  })
+}
+
+test "other files in the store's folder are left alone" with scenarios {
+  with_plans(() => {
+    was = output("list")
+    others = ["plans/scenarios/lean.json.bak", "plans/scenarios/.lean.json", "plans/notes.json"]
+    for file in others { write_file(file, "mine") }
+    expect output("list") == was
+    _ = output("delete lean")
+    for file in others { expect read_file(file) == "mine" }
   })
 }
 

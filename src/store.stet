@@ -200,6 +200,11 @@ fn load(folder: Path) -> Tree {
 
 // Builds the tree from base upward. A layer that's left over has lost its parent, or is in a loop.
 fn stack(take layers: Map<Name, Layer>) -> Tree {
+  // The tree has exactly the layers that were read.
+  claim if succeeds {
+    every name: Name { identical(result.layers.get(name), (old layers).get(name)) }
+  }
+
   var children = Map<Name?, List<Name>>()
   for name, layer in layers { children.get_or_insert(layer.parent, []).push(name) }
 
@@ -209,6 +214,14 @@ fn stack(take layers: Map<Name, Layer>) -> Tree {
 
   var tree = Tree.empty(), waiting: List<Name> = [base]
   while waiting.pop() is some(name) {
+    invariant every each_name: Name {
+      not (tree.layers.has(each_name) and layers.has(each_name))
+        and identical(
+          tree.layers.get(each_name) else layers.get(each_name),
+          (old layers).get(each_name),
+        )
+    }
+
     tree.add(name, layers.swap_remove(name) else panic("a layer has only one parent"))
     if children.swap_remove(name) is some(names) { waiting.append(names) }
   }

@@ -18,3 +18,8 @@ code=0
 [ "$code" = 4 ]
 grep -q 'the command was done, but its output was lost' err
 "$PROGRAM" show base | cmp - out
+
+# Nor does a reader pretend that it printed.
+code=0
+"$PROGRAM" show base > /dev/full 2> err || code=$?
+[ "$code" = 4 ]
