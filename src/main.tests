@@ -501,6 +501,41 @@ test "wherever a job is cut off, the next one starts from all of it or none" wit
   })
 }
 
+test "a job that the disk stops says that it's recorded, and is then finished" with scenarios {
+  with_plans(() => {
+    lean = output("show lean")
+
+    // Loading takes two syncs, and the record two more.
+    set_disk_fault(:error_after(4))
+    ran = run_command("adopt lean")
+    expect (ran.exit_code, ran.stdout) == (3, "")
+    expect ran.stderr.ends_with("The change is recorded, and the next one will finish saving it\n")
+
+    set_disk_fault(:ok)
+    expect output("branch next") == ""
+    expect output("show next") == lean and read_file("plans/pending.json") is none
+  })
+}
+
+// Otherwise the slower one could empty a base that someone had begun to fill.
+test "of two inits at once, only one makes the store" with scenarios {
+  with_empty_machine(() => check_concurrent("init", "init", reads: ["list"]))
+}
+
+test "a sheet that's slow to arrive holds nobody up, and loses no edit" with scenarios {
+  with_plans(() => {
+    loader = start_command("load late -")
+    loader.type_text("item,quantity,unit_kg\n")
+    wait(1s)
+    expect start_command("set late salt 5 --kg 25").wait_for_exit(1m) == 0
+
+    loader.type_text("salt,6,\n")
+    loader.close_input()
+    expect loader.wait_for_exit(1m) == 0
+    expect output("diff late").contains(" 6 x 25.000 kg\n")
+  })
+}
+
 test "two edits at once are both kept" with scenarios {
   with_plans(() => check_concurrent("set lean diesel 600", "remove lean tyres", reads: reads))
 }

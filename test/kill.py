@@ -55,6 +55,10 @@ def figures(store):
     return {name: resolve(name) for name in saved}
 
 
+def without(mapping, gone):
+    return {key: value for key, value in mapping.items() if key != gone}
+
+
 def fresh_copy(name, source="start"):
     shutil.rmtree(name, ignore_errors=True)
     return shutil.copytree(source, name)
@@ -107,4 +111,5 @@ before = figures("start")
 
 kill_everywhere("adopt lean", {**before, "mid": before["lean"]})
 kill_everywhere("adopt mid", {**before, "base": before["mid"]})
-kill_everywhere("delete mid", {name: cargo for name, cargo in before.items() if name != "mid"})
+kill_everywhere("delete mid", without(before, "mid"))
+kill_everywhere("remove side salt", {**before, "side": without(before["side"], "salt")})
