@@ -43,7 +43,7 @@ weight.
 |-|-|
 | 1 | The request or its sheet was refused |
 | 2 | The command line is wrong |
-| 3 | The store is missing, already there or damaged, or the disk failed. After a disk failure the change is wholly made or not at all, and `list` shows which |
+| 3 | The store is missing, already there or damaged, a layer would be too large, or the disk failed. After a disk failure the change is wholly made or not at all, and `list` shows which |
 | 4 | The command was done, but its output was lost |
 
 ## How it works
@@ -61,17 +61,44 @@ For any tree of scenarios, about the layers as each step of an adoption or a del
 - Every other scenario has exactly the same items, quantities and unit weights.
 - The receiving scenario has all of its old figures or all of the adopted ones.
 - No scenario regains an item, except the receiver, when the adopted scenario ships it.
+- The step changes only the layer that it names, so one file is enough to save it.
 
-It's also proved that a finished adoption leaves the receiver with the adopted figures, that a
-finished deletion leaves the scenario gone, that resolving a scenario takes each item from the
-nearest layer that mentions it, and that a cargo's total weight is the exact sum of its lines.
+About a job's steps, taken together:
+- They fail if the scenario is missing or is base, or if a save fails, and in no other case.
+- Run in memory, as for a dry run, they always end, and never panic. That doesn't cover a real job's
+  waits for the disk or a lock, or the check on sizes that comes first.
+- A finished adoption leaves the receiver with the adopted figures, and no redundant entry in the
+  receiver or its children.
+- A finished deletion leaves the scenario gone, and no redundant entry in its former children.
+
+About edits and figures, in memory:
+- `set`, `remove` and `reset` change only that item's entry in that layer, and keep an entry only if
+  it differs from the parent. `branch` only adds an empty layer. Each is refused in just the cases
+  that its claim in src/edits.stet lists.
+- `set` gives the item the quantity and unit weight that were asked for. With no weight, it keeps
+  the one that the item has in that scenario.
+- Resolving a scenario takes each item from the nearest layer that mentions it.
+- A cargo's total weight is the exact sum of its lines.
+
+About the store, where the proofs stop at the calls that read and write files:
+- A job is recorded only after the command has looked for an earlier record, and run any job that it
+  found there to its end.
+- No layer is saved that's over the JSON reader's limit. Its size is checked on every save.
+- If a store is accepted, its tree has exactly the layers that were decoded from its files.
+- The compiler checks that readers and dry runs only read, lock and sync.
 
 ## What's only tested
-- That those steps reach the disk whole and in order, and that an interrupted job ends as an
-  unbroken one would. Simulations try kills, power cuts and disk failures, and test/kill.py kills
-  the real program at each write, sync, rename and removal.
-- That commands which run at once act as if they took turns.
-- That no redundant entry is left in the layers that a job prunes.
-- Edits, sheets, reading the files, and the text of the reports.
+- That the steps reach the disk whole and in order, and that an interrupted job ends as an unbroken
+  one would, whichever command comes next. Simulations try kills, power cuts and disk failures, and
+  test/kill.py kills the real program at each write, sync, rename and removal. It needs strace, and
+  skips itself without it.
+- That commands which run at once act as if they took turns, and that readers can't keep a writer
+  out.
+- The command line, sheets, the files' format, and all that's printed, including a report's
+  "changed" and "unchanged". Generated commands are compared with a plain model, src/model.tests.
+- That a damaged store is refused, and a sound one isn't.
+- That a layer of the largest size reads back, and that a job which would outgrow it is refused
+  before it's recorded. test/largest.py tries that at the real size, and skips itself without 3 GiB
+  of disk and 10 GiB of memory.
 
 With 200 scenarios of 50,000 items, an adoption takes about 2 seconds, or 7 with the full report.
