@@ -1,7 +1,7 @@
 // These tests run the real main on a simulated machine.
 import server/scenarios {
-  CommandResult, HostProcess, check_all_or_nothing, check_concurrent, power_loss, read_file,
-  remove_file, run_command, set_disk_fault, start_command, wait, write_file,
+  CommandResult, HostProcess, check_all_or_nothing, check_concurrent, main_host, power_loss,
+  read_file, remove_file, run_command, set_disk_fault, start_command, wait, write_file,
 }
 import ./model { Model, Request }
 
@@ -138,6 +138,22 @@ test "a refused edit says why, and changes nothing" with scenarios {
     }
 
     expect read_file("plans/scenarios/lean.json") == was
+  })
+}
+
+test "on a disk that ignores case, a branch doesn't take another scenario's file" with scenarios {
+  with_empty_machine(() => {
+    main_host().edit_disk(disk => { disk.ignores_case = true })
+    make_plans("plans")
+    was = reads.map(read => output(read))
+    name = each("LEAN", "Base")
+
+    ran = run_command("branch {name}")
+    expect reads.map(read => output(read)) == was
+    expect ran == CommandResult {
+      exit_code: 1,
+      stderr: "sealift: this disk can't tell {name} from a name that's already in use\n",
+    }
   })
 }
 
