@@ -157,6 +157,42 @@ test "on a disk that ignores case, a branch doesn't take another scenario's file
   })
 }
 
+// Spellings with the same `group` are one name on a disk that ignores case.
+table Spelling | name_text: Str | group: Int {
+  base         | "base"         | 0
+  capital_base | "Base"         | 0
+  lower        | "år"           | 1
+  upper        | "ÅR"           | 1
+  decomposed   | "a\u{30a}r"    | 1
+  plain        | "ar"           | 2
+}
+
+type Spellings = List<Spelling> where it.size <= 6
+
+test "a branch succeeds just when the disk has its name free, and changes no other scenario" (
+  spellings: Spellings,
+  ignores_case: Bool,
+) with scenarios {
+  with_empty_machine(() => {
+    main_host().edit_disk(disk => { disk.ignores_case = ignores_case })
+    expect output("init") == "" and output("set base lime 1 --kg 1") == ""
+    var made: List<Spelling> = [:base]
+    for at, spelling in spellings {
+      was = made.map(other => output("show {other.name_text}"))
+      ran = run_command("branch {spelling.name_text}")
+      expect made.map(other => output("show {other.name_text}")) == was
+
+      is_taken =
+        made.any(other => other == spelling or (ignores_case and other.group == spelling.group))
+      expect ran.exit_code == if is_taken { 1 } else { 0 }
+      if not is_taken {
+        made.push(spelling)
+        expect output("set {spelling.name_text} lime {at + 2}") == ""
+      }
+    }
+  })
+}
+
 test "a sheet sets and removes items" with scenarios {
   with_plans(() => {
     write_file(
