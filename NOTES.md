@@ -30,7 +30,8 @@
 - A unit weight has at most three decimal places.
 - Names are compared exactly, and sorted by their bytes. They can't be empty, have control
   characters, or begin or end with a space. A scenario's has at most 250 bytes, no slash and no dot
-  in front.
+  in front. On a disk that ignores case, `branch` also refuses a name that the disk can't tell from
+  another scenario's.
 - A sheet changes only the items that it lists. One bad or repeated row refuses all of it.
 - Base can't be adopted or deleted.
 - A command waits for as long as another one holds the store.

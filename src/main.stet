@@ -10,8 +10,9 @@ import ./sheet
 import ./store
 import ./tree { Name, Refusal, base }
 
-// Only these two write a file's contents, so no layer gets past `save_layer`'s limit on its size.
+// Only these call the saves, so no layer gets past their limit on its size.
 claim never uses io.save except [store.save_layer, store.record]
+claim never uses io.save_new except [store.save_new_layer]
 
 // Keeps versions of a sea shipment, each as differences from another, and folds one into its
 // parent.

@@ -38,7 +38,7 @@ pub fn create(folder: Path) {
   io.make_folders("{folder}/scenarios")
   _lock = lock(folder, shared: false)
   if not layer_names(folder).is_empty() { fail Problem.store_exists }
-  save_layer(folder, base, Layer { parent: none, entries: Map() })
+  save_new_layer(folder, base, Layer { parent: none, entries: Map() })
 }
 
 // Returns all the scenarios as they were at one moment. It changes no file.
@@ -60,8 +60,10 @@ pub fn change_layer<E>(folder: Path, name: Name, change: fn(edit Tree) fails E) 
 
   _lock = lock(folder, shared: false)
   var tree = recover(folder)
+  is_new = not tree.has(name)
   change(edit tree)
-  save_layer(folder, name, tree.layers[name])
+  layer = tree.layers[name]
+  if is_new { save_new_layer(folder, name, layer) } else { save_layer(folder, name, layer) }
 }
 
 // Adopts or deletes a scenario.
@@ -238,6 +240,16 @@ fn save_layer(folder: Path, name: Name, layer: Layer) {
   claim before io.save(_, contents, _) { contents.size <= json.max_size }
 
   io.save(layer_path(folder, name), encode(folder, name, layer, json.max_size))
+}
+
+// This never replaces a file. On a disk that ignores case, a new name may be another layer's.
+fn save_new_layer(folder: Path, name: Name, layer: Layer) {
+  claim before io.save_new(_, contents, _) { contents.size <= json.max_size }
+
+  contents = encode(folder, name, layer, json.max_size)
+  io.save_new(layer_path(folder, name), contents) catch io.Error { reason: :exists, .. } {
+    fail Refusal.name_alike(name)
+  }
 }
 
 // Returns the contents of a layer's file.

@@ -26,6 +26,7 @@ pub Layer is Json { is_saved = true }
 pub type Refusal =
   | no_scenario(Name)
   | name_taken(Name)
+  | name_alike(Name)
   | no_parent(Name)
   | undeletable(Name)
   | no_item(Name, Item)
@@ -36,6 +37,7 @@ pub Refusal is Shown {
     match self {
       :no_scenario(name) => "there's no scenario named {name}"
       :name_taken(name) => "there's already a scenario named {name}"
+      :name_alike(name) => "this disk can't tell {name} from a name that's already in use"
       :no_parent(name) => "{name} has no parent"
       :undeletable(name) => "{name} is the bottom layer, so it can't be deleted"
       :no_item(name, item) => "{name} has no {item}"
