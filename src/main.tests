@@ -1,4 +1,5 @@
 // These tests run the real main on a simulated machine.
+import file_details
 import server/scenarios {
   CommandResult, HostProcess, check_all_or_nothing, check_concurrent, main_host, power_loss,
   read_file, remove_file, run_command, set_disk_fault, start_command, wait, write_file,
@@ -437,6 +438,16 @@ test "a refused job isn't recorded" with scenarios {
     expect_error("adopt nil", 1, "there's no scenario named nil")
     expect_error("delete nil", 1, "there's no scenario named nil")
     expect read_file("plans/pending.json") is none
+  })
+}
+
+test "an adoption into a write-protected base is refused, and work goes on" with scenarios {
+  with_plans(() => {
+    file_details.chmod("plans/scenarios/base.json", 0o444)
+    was = reads.map(read => output(read))
+    expect_error("adopt lean", 3, "plans/scenarios/base.json: access is denied")
+    expect reads.map(read => output(read)) == was
+    expect output("set late diesel 1") == ""
   })
 }
 
