@@ -564,6 +564,54 @@ test "wherever a job is cut off, the next one starts from all of it or none" wit
   })
 }
 
+type Plan = base | late | lean | leaner
+
+// What can keep a save from replacing a layer's file, however often it's tried.
+type Obstacle = write_protected(Plan) | linked(Plan) | write_protected_folder
+
+fn Plan.file(self, folder: Str) -> Text { "{folder}/scenarios/{@name}.json" }
+
+fn Obstacle.put_in_place(self) {
+  match self {
+    :write_protected(plan) => file_details.chmod("plans/scenarios/{plan.name}.json", 0o444)
+    :linked(plan) => {
+      io.rename("plans/scenarios/{plan.name}.json", "plans/scenarios/real")
+      file_details.make_symlink("real", "plans/scenarios/{plan.name}.json")
+    }
+    :write_protected_folder => file_details.chmod("plans/scenarios", 0o555)
+  }
+}
+
+test "a job is refused whole if it can't save one of its files, and is otherwise done" (
+  obstacle: Obstacle,
+  is_adoption: Bool,
+  chosen: Plan,
+) with scenarios {
+  with_plans(() => {
+    job = "{if is_adoption { "adopt" } else { "delete" }} {chosen.name}"
+    make_plans("twin")
+    unhindered = run_command("--store twin {job}")
+
+    // As with rm, a file's own protection doesn't keep it from being removed.
+    is_in_the_way = match obstacle {
+      :write_protected(plan) | :linked(plan) =>
+        read_file(plan.file("twin")) is some(saved) and read_file(plan.file("plans")) != saved
+      :write_protected_folder => saved_files("twin") != saved_files("plans")
+    }
+
+    obstacle.put_in_place()
+    (files, seen) = (saved_files("plans"), output("list"))
+    ran = run_command(job)
+    if is_in_the_way {
+      expect (ran.exit_code, ran.stdout) == (3, "") and ran.stderr.ends_with("access is denied\n")
+      expect saved_files("plans") == files and output("list") == seen
+    } else {
+      expect ran == unhindered and output("list") == output("--store twin list")
+      expect read_file("plans/pending.json") is none
+    }
+  })
+}
+
 test "a job that the disk stops says that it's recorded, and is then finished" with scenarios {
   with_plans(() => {
     lean = output("show lean")
