@@ -71,13 +71,14 @@ pub fn carry_out(folder: Path, job: Job) -> Outcome {
   // One job's record never replaces that of another, which would then never be finished.
   claim before record(_, _) { is_nothing_pending() }
 
-  // A job that's too large ever to be finished isn't recorded.
-  claim before record(_, _) { check_fits returned _ }
+  // A job isn't recorded if it's too large ever to be finished, or may not save one of its files.
+  claim before record(_, _) { check_fits returned _ and check_may_save returned _ }
 
   _lock = lock(folder, shared: false)
   before = recover(folder)
   job.check(before)
   check_fits(folder, before, job, json.max_size)
+  check_may_save(folder, before, job)
 
   record(folder, job)
   var after = copy before
@@ -106,6 +107,23 @@ fn check_fits(folder: Path, tree: Tree, job: Job, max_bytes: Int) {
     if stage.layers.get(step.name) is some(layer) {
       _ = encode(folder, step.name, layer, max_bytes)
     }
+  })
+}
+
+// Fails if the system won't let the job save one of its files, as when that's write-protected. It
+// begins each save and then drops it, so it meets the same rules that the real one will.
+fn check_may_save(folder: Path, tree: Tree, job: Job) {
+  claim never uses file_changes.PendingFile.commit
+
+  scenarios = io.Folder.open_to_edit("{folder}/scenarios")
+  var rehearsal = copy tree
+  job.run(edit rehearsal, (_, step) => {
+    // Removing a file only takes leave to change its folder.
+    options = file_changes.SaveOptions {
+      overwrite: if step.action is :erase { :anything } else { :writable },
+    }
+
+    file_changes.with_uncommitted_file_in(scenarios, "{step.name}{extension}", options, _ => {})
   })
 }
 
