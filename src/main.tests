@@ -431,6 +431,19 @@ test "a dry run prints the same report, and changes nothing" with scenarios {
   })
 }
 
+test "a command whose pipe is closed says by its exit code that it was done" with scenarios {
+  with_plans(() => {
+    command = each("list", "show base", "diff lean", "adopt lean", "delete lean", "adopt lean -n")
+    make_plans("twin")
+    _ = output("--store twin {command}")
+
+    process = start_command(command)
+    process.close_output()
+    expect (process.wait_for_exit(1m), process.stderr()) == (4, "")
+    expect saved_files("plans") == saved_files("twin")
+  })
+}
+
 test "a refused job isn't recorded" with scenarios {
   with_plans(() => {
     expect_error("adopt base", 1, "base has no parent")

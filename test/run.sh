@@ -23,3 +23,9 @@ grep -q 'the command was done, but its output was lost' err
 code=0
 "$PROGRAM" show base > /dev/full 2> err || code=$?
 [ "$code" = 4 ]
+
+# The same goes for a report that's cut short, as by `| head`. This one is more than a pipe holds.
+{ echo item,quantity,unit_kg; seq -f 'part %.0f,1,1' 20000; } | "$PROGRAM" load "$longest" -
+{ "$PROGRAM" adopt "$longest" || echo $? > code; } | head -n 1 > out
+[ "$(cat code)" = 4 ]
+"$PROGRAM" show base | grep -c '^part ' | grep -qx 20000
