@@ -44,7 +44,7 @@ weight.
 | 1 | The request or its sheet was refused |
 | 2 | The command line is wrong |
 | 3 | The store is missing, already there or damaged, a layer would be too large, or the disk failed. After a disk failure the change is wholly made or not at all, and `list` shows which |
-| 4 | The command was done, but its output was lost |
+| 4 | The command was done, but its output was lost. After a closed pipe, as with `head`, there's no message |
 
 ## How it works
 Each layer is a file, plans/scenarios/NAME.json, and each step replaces one file by an atomic

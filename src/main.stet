@@ -52,7 +52,7 @@ Branch is cli.Cli { from as "--from SCENARIO" }
 Weight is cli.Cli { kg as "--kg KG" }
 Reporting is cli.Cli { dry_run as "-n --dry-run" }
 
-data LostOutput { reason: Text }
+data LostOutput { cause: io.Error }
 
 fn run(folder: Path, command: Command) {
   match command {
@@ -96,12 +96,8 @@ fn run_job(folder: Path, job: Job, reporting: Reporting) {
     store.carry_out(folder, job)
   }
 
-  io.with_stdout(add => {
-    if reporting.dry_run { add("dry run: nothing is saved\n\n") }
-    report.comparison(outcome, reporting.brief, add)
-  }) catch e {
-    fail LostOutput { reason: e.unquoted() }
-  }
+  if reporting.dry_run { print("dry run: nothing is saved\n\n") }
+  report.comparison(outcome, reporting.brief, print)
 }
 
 fn read_sheet(file: cli.FileOrDash) -> Text {
@@ -112,8 +108,9 @@ fn read_sheet(file: cli.FileOrDash) -> Text {
   contents.into_text() else fail sheet.BadSheet { message: "the sheet isn't UTF-8" }
 }
 
-fn print(text: Str) {
-  io.with_stdout(add => add(text)) catch e { fail LostOutput { reason: e.unquoted() } }
+// A buffered print would end the program with 141 at a closed pipe, and leave no say in the code.
+fn print(text: [u8]) {
+  io.write_stdout(text) catch cause { fail LostOutput { cause } }
 }
 
 fn complain(exit_code: u8, message: Str) -> u8 {
@@ -129,8 +126,9 @@ fn main() -> u8 {
       sheet.BadSheet(bad) => complain(1, bad.message)
       store.Problem(problem) => complain(3, problem.text())
       io.Error(error) => complain(3, error.unquoted())
+      LostOutput(lost) if lost.cause.reason is :closed => 4  // Its reader wanted no more.
       LostOutput(lost) =>
-        complain(4, "the command was done, but its output was lost: {lost.reason}")
+        complain(4, "the command was done, but its output was lost: {lost.cause.unquoted()}")
     }
   }
 
