@@ -249,6 +249,13 @@ test "a store is made once, where it's asked for" with scenarios {
   })
 }
 
+test "init refuses a folder that has a job's record and no scenarios" with scenarios {
+  with_empty_machine(() => {
+    write_file("plans/pending.json", `{"adopt":"lean"}`)
+    expect_error("init", 3, "the store is damaged: pending.json: its scenarios are missing")
+  })
+}
+
 test "a damaged store is refused, and not guessed at" with scenarios {
   with_plans(() => {
     stray = "the store is damaged: lean.json: its parents don't lead down to base"
