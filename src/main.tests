@@ -256,6 +256,36 @@ test "init refuses a folder that has a job's record and no scenarios" with scena
   })
 }
 
+table Leftover   | file: Str                 | contents: Str {
+  adoption       | "pending.json"            | `{"adopt":"lean"}`
+  deletion       | "pending.json"            | `{"delete":"lean"}`
+  foreign_record | "pending.json"            | "[]"
+  layer          | "scenarios/lean.json"     | `{"parent":"base","entries":{}}`
+  backup         | "scenarios/base.json.bak" | "mine"
+  hidden         | "scenarios/.base.json"    | "mine"
+  notes          | "notes.json"              | "mine"
+}
+
+type Leftovers = List<Leftover> where it.size <= 3
+
+test "whatever is in its folder, init makes a store that works or none" (leftovers: Leftovers)
+    with scenarios {
+  with_empty_machine(() => {
+    for leftover in leftovers { write_file("plans/{leftover.file}", leftover.contents) }
+    was = Leftover.all.map(leftover => read_file("plans/{leftover.file}"))
+
+    exit_code = run_command("init").exit_code
+    expect Leftover.all.map(leftover => read_file("plans/{leftover.file}")) == was
+    if exit_code == 0 {
+      expect single_spaced(output("list")) == Model.new().list()
+      expect output("branch lean") == ""
+    } else {
+      expect exit_code == 3 and read_file("plans/scenarios/base.json") is none
+      expect leftovers.any(leftover => leftover is not :backup | :hidden | :notes)
+    }
+  })
+}
+
 test "a damaged store is refused, and not guessed at" with scenarios {
   with_plans(() => {
     stray = "the store is damaged: lean.json: its parents don't lead down to base"
