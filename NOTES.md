@@ -35,7 +35,8 @@
 - A sheet changes only the items that it lists. One bad or repeated row refuses all of it.
 - Base can't be adopted or deleted.
 - A command waits for as long as another one holds the store.
-- If any layer is damaged or has lost its parent, every command refuses the store.
+- If any layer is damaged or has lost its parent, every command refuses the store. `init` refuses a
+  folder that has a pending.json and no scenarios.
 - An adoption or a deletion that may not save one of its files, such as a write-protected layer or a
   link, changes nothing and exits with 3. A dry run doesn't ask that, so it needs only leave to read.
 - A layer's file has to be under 1 GiB, which is as much as the JSON reader takes. An edit, adoption

@@ -38,6 +38,10 @@ pub fn create(folder: Path) {
   io.make_folders("{folder}/scenarios")
   _lock = lock(folder, shared: false)
   if not layer_names(folder).is_empty() { fail Problem.store_exists }
+  if io.exists("{folder}/{pending_file}") {
+    fail Problem.damaged(pending_file, "its scenarios are missing")
+  }
+
   save_new_layer(folder, base, Layer { parent: none, entries: Map() })
 }
 
