@@ -212,6 +212,14 @@ test "a sheet sets and removes items" with scenarios {
   })
 }
 
+test "a sheet may have a space after each comma, in its header too" with scenarios {
+  with_plans(() => {
+    write_file("late.csv", "item, quantity, unit_kg\nsalt, 5, 25\n")
+    expect output("load late late.csv") == ""
+    expect output("diff late").contains(" 5 x 25.000 kg\n")
+  })
+}
+
 test "one bad row refuses the whole sheet" with scenarios {
   with_plans(() => {
     was = output("diff late")
