@@ -32,7 +32,8 @@
   characters, or begin or end with a space. A scenario's has at most 250 bytes, no slash and no dot
   in front. On a disk that ignores case, `branch` also refuses a name that the disk can't tell from
   another scenario's.
-- A sheet changes only the items that it lists. One bad or repeated row refuses all of it.
+- A sheet changes only the items that it lists. One bad or repeated row refuses all of it. Spaces
+  around a cell or a column's name are ignored, and so are other columns.
 - Base can't be adopted or deleted.
 - A command waits for as long as another one holds the store.
 - If any layer is damaged or has lost its parent, every command refuses the store. `init` refuses a

@@ -14,6 +14,7 @@ pub data BadSheet { message: Text }
 pub fn apply(edit tree: Tree, name: Name, text: Str) {
   tree.check_has(name)
   var reader = csv.named_reader(text, ',') catch e { fail BadSheet { message: "{e}" } }
+  reader.rename_columns(column => column.trim()) catch e { fail BadSheet { message: "{e}" } }
   if not ["item", "quantity", "unit_kg"].all(column => reader.names.has(column)) {
     fail BadSheet { message: "the sheet needs a header with item, quantity and unit_kg" }
   }
