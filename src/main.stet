@@ -55,6 +55,27 @@ Reporting is cli.Cli { dry_run as "-n --dry-run" }
 data LostOutput { cause: io.Error }
 
 fn run(folder: Path, command: Command) {
+  // The proved edits and jobs get just what the command line asked for, whatever the store holds.
+  claim before edits.branch(_, name, parent) {
+    command is :branch(asked, options) and name == asked and parent == options.from
+  }
+
+  claim before edits.set(_, name, item, quantity, unit_kg) {
+    command is :load(_, _) or command == :set(name, item, quantity, Weight { kg: unit_kg })
+  }
+
+  claim before edits.remove(_, name, item) { command == :remove(name, item) }
+  claim before edits.reset(_, name, item) { command == :reset(name, item) }
+
+  // A dry run never starts a real job.
+  claim before store.carry_out(_, job) {
+    match command {
+      :adopt(name, reporting) => job == :adopt(name) and not reporting.dry_run
+      :delete(name, reporting) => job == :delete(name) and not reporting.dry_run
+      else => false
+    }
+  }
+
   match command {
     :init => store.create(folder)
     :branch(name, options) => store.change_layer(folder, name, (edit tree) => {

@@ -797,3 +797,29 @@ test "every command agrees with a plain model" (requests: Requests) with scenari
     }
   })
 }
+
+// The model has only five names. Here s1 and s2 lie on base, s3 and s4 on s1, and so on.
+test "a store of many scenarios keeps each one on its own parent" with scenarios {
+  with_empty_machine(() => {
+    names = List.filled_by(31, n => if n == 0 { "base" } else { "s{n}" })
+    expect output("init") == ""
+    var rows: List<Text> = [""]
+    for n in 1..names.size {
+      parent = (n - 1) / 2
+      expect output("branch {names[n]} --from {names[parent]}") == ""
+      expect output("set {names[n]} part{n.zero_pad(2)} 1 --kg 0") == ""
+      rows.push("{rows[parent]}part{n.zero_pad(2)} 1 0.000 0.000\n")
+    }
+
+    _ = output("adopt s5")
+    rows[2] = copy rows[5]
+    _ = output("delete s3")
+    for n, name in names {
+      if name == "s3" { continue }
+      expect single_spaced(output("show {name}"))
+        == "item quantity unit kg kg\n{rows[n]}total weight 0.000\n"
+    }
+
+    expect single_spaced(output("list")).contains("\ns7 s1 2 3 0.000\n")
+  })
+}
