@@ -149,6 +149,8 @@ fn lock(folder: Path, shared: Bool) -> io.Lock {
 
 // Loads the store for a writer, and finishes what an earlier run left undone.
 fn recover(folder: Path) -> Tree {
+  claim before finish(_, _, job) { last pending_job returned some(found) and found == job }
+
   _ = file_changes.remove_temps("{folder}/scenarios")
   var tree = load(folder)
   if pending_job(folder) is some(job) { _ = finish(folder, edit tree, job) }
@@ -157,6 +159,8 @@ fn recover(folder: Path) -> Tree {
 
 // Takes the recorded job's remaining steps on the disk, and then removes the record.
 fn finish(folder: Path, edit tree: Tree, job: Job) -> List<Step> {
+  claim if succeeds { resume(job: job) returned _ }
+
   var steps = List<Step>()
   resume(edit tree, job, (stage, step) => {
     match stage.layers.get(step.name) {
@@ -172,6 +176,11 @@ fn finish(folder: Path, edit tree: Tree, job: Job) -> List<Step> {
 }
 
 fn resume<E>(edit tree: Tree, job: Job, save: fn(Tree, Step) fails E) {
+  // Only a deletion whose scenario has gone may be passed over.
+  claim if succeeds {
+    Job.run(job) returned _ or (job is :delete(name) and not (old tree).has(name))
+  }
+
   if job is :delete(name) and not tree.has(name) { return }  // Its last step was taken.
   job.run(edit tree, save) catch Refusal(refusal) {
     fail Problem.damaged(pending_file, refusal.text())
@@ -205,6 +214,11 @@ fn layer_names(folder: Path) -> List<Name> {
 }
 
 fn load(folder: Path) -> Tree {
+  // No layer that was listed is passed over.
+  claim if succeeds {
+    last layer_names returned names and every name in names { result.has(name) }
+  }
+
   // An interrupted run may have renamed a file without syncing. Nothing may be shown or built on
   // that until it's durable, or a power cut could take back what someone has already relied on.
   io.sync(folder)
