@@ -627,6 +627,10 @@ type Plan = base | late | lean | leaner
 // What can keep a save from replacing a layer's file, however often it's tried.
 type Obstacle = write_protected(Plan) | linked(Plan) | write_protected_folder
 
+const obstacles: List<Obstacle> = Plan.all.map(plan => Obstacle.write_protected(plan))
+  + Plan.all.map(plan => Obstacle.linked(plan))
+  + [Obstacle.write_protected_folder]
+
 fn Plan.file(self, folder: Str) -> Text { "{folder}/scenarios/{@name}.json" }
 
 fn Obstacle.put_in_place(self) {
@@ -640,13 +644,11 @@ fn Obstacle.put_in_place(self) {
   }
 }
 
-test "a job is refused whole if it can't save one of its files, and is otherwise done" (
-  obstacle: Obstacle,
-  is_adoption: Bool,
-  chosen: Plan,
-) with scenarios {
+test "a job is refused whole if it can't save one of its files, and is otherwise done"
+    with scenarios {
+  obstacle = each(obstacles)
   with_plans(() => {
-    job = "{if is_adoption { "adopt" } else { "delete" }} {chosen.name}"
+    job = "{each("adopt", "delete")} {each(Plan.all).name}"
     make_plans("twin")
     unhindered = run_command("--store twin {job}")
 
