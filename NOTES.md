@@ -1,28 +1,42 @@
 # Notes
 
 ## Open questions
+- **Should a second adoption undo the first?** If lean removes lime and is adopted, and then its
+  sibling late is adopted, base has lime again, though nobody touched lime in late. The first
+  adoption had to leave late's figures alone, and the second makes base exactly late. The other
+  reading of "folds the chosen changes" takes only what a planner changed in late. Layers would
+  then have to tell a planner's entries from shields.
 - **Should an adopted scenario disappear?** SPEC.md speaks of a layer that's "folded away", but also
   says that every scenario but the receiving one keeps its figures. So the adopted one stays, as an
   empty layer, until someone deletes it.
 - **Should a scenario be able to hold a value against later edits of its parent?** SPEC.md has
   redundant entries removed, so it can't: once its entry has gone as redundant, the scenario follows
-  its parent again. That goes for a removal too, if someone later adds the item to the parent.
+  its parent again. That goes for a removal too: if lean and late both remove lime, lean is adopted,
+  and someone later adds lime to base, then late ships it. If that counts as an item reappearing,
+  removals would have to be kept even when they're redundant.
 - **Where do weights come from?** SPEC.md doesn't say. An entry holds a quantity and a unit weight
   together, so scenarios can differ in packing. Correcting a weight in base therefore doesn't reach
   a scenario that has its own entry for that item.
+- **Should a sheet refuse to remove an item that isn't there?** `remove` does, but a sheet doesn't,
+  so that it can be loaded twice. So a misspelt removal is accepted, and the item still ships.
+- **Will planners share a store from several machines?** The locks are on folders, which on NFS or
+  SMB may keep out only this machine's commands, so edits could be lost. That would need lock files.
+- **Should there be a way to give up a recorded job?** One that can't be finished, as when a layer
+  is write-protected after a kill, stops every change until the cause is mended. Deleting
+  pending.json by hand also frees the store, but may take back a job that readers saw as done, and
+  leave its shields behind.
 
 ## Rules that must always hold
 1. Adopting or deleting a scenario never changes my other scenarios' items or quantities, at any
    step, even if the program is killed or the power fails.
 2. I see the receiving scenario entirely as it was, or entirely as the adopted one, and never a mix.
-3. An item that I removed never comes back because a layer was folded away.
+3. An item that I removed never comes back because a layer was folded away, except to a scenario
+   that adopts one which ships it. The first open question is about that exception.
 4. An interrupted command leaves nothing half made that could change what a later command does.
 5. A change that I was told is done is never lost, even if others work on the store at once.
 6. The report's quantities and total weights are exact.
 
 ## Other rules
-- Adopting a second branch makes the parent exactly that branch, so it undoes what the first
-  adoption changed, and brings back an item that the first removed if the second still ships it.
 - An adoption prunes every redundant entry of the receiver and of its direct children. A deletion
   prunes the children that it moves. An edit never prunes another layer.
 - `set` or `remove` saves no entry if the parent already says the same.
@@ -39,6 +53,6 @@
 - If any layer is damaged or has lost its parent, every command refuses the store. `init` refuses a
   folder that has a pending.json and no scenarios.
 - An adoption or a deletion that may not save one of its files, such as a write-protected layer or a
-  link, changes nothing and exits with 3. A dry run doesn't ask that, so it needs only leave to read.
+  link, changes nothing and exits with 3. A dry run doesn't check that, so any reader may make one.
 - A layer's file has to be under 1 GiB, which is as much as the JSON reader takes. An edit, adoption
   or deletion that would write a larger one changes nothing, and exits with 3, as does its dry run.

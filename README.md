@@ -43,7 +43,7 @@ weight.
 |-|-|
 | 1 | The request or its sheet was refused |
 | 2 | The command line is wrong |
-| 3 | The store is missing, already there or damaged, a layer would be too large, or the disk failed. After a disk failure the change is wholly made or not at all, and `list` shows which |
+| 3 | The store is missing, already there or damaged, a layer would be too large or may not be written, or the disk failed. After a disk failure the change is wholly made or not at all, and `list` or `show` tells which |
 | 4 | The command was done, but its output was lost. After a closed pipe, as with `head`, there's no message |
 
 ## How it works
@@ -53,8 +53,12 @@ rename, with syncs in between. Commands take turns by `flock`. An adoption has t
 2. **Fold.** The parent takes all of the chosen changes, in one write.
 3. **Prune.** Entries that only repeat what's inherited are removed.
 
-The job is first recorded in plans/pending.json. If it's cut off after that, readers see it as done,
-and the next command that changes the store finishes it.
+Once it's known that the job's files fit and may be written, the job is recorded in
+plans/pending.json. If it's cut off after that, readers see it as done, and the next command that
+changes the store finishes it.
+
+Keep the store on a disk with a journal, and use it from one machine. On FAT, a power cut during a
+rename can lose the file, and on NFS or SMB the locks may not reach other machines.
 
 ## What's proved
 For any tree of scenarios, about the layers as each step of an adoption or a deletion leaves them:
@@ -66,7 +70,7 @@ For any tree of scenarios, about the layers as each step of an adoption or a del
 About a job's steps, taken together:
 - They fail if the scenario is missing or is base, or if a save fails, and in no other case.
 - Run in memory, as for a dry run, they always end, and never panic. That doesn't cover a real job's
-  waits for the disk or a lock, or the check on sizes that comes first.
+  waits for the disk or a lock, or the checks that come first.
 - A finished adoption leaves the receiver with the adopted figures, and no redundant entry in the
   receiver or its children.
 - A finished deletion leaves the scenario gone, and no redundant entry in its former children.
@@ -82,16 +86,23 @@ About edits and figures, in memory:
 
 About the store, where the proofs stop at the calls that read and write files:
 - A job is recorded only after the command has looked for an earlier record, and run any job that it
-  found there to its end.
+  found there to its end, unless that's a deletion whose scenario has already gone.
 - No layer is saved that's over the JSON reader's limit. Its size is checked on every save.
-- If a store is accepted, its tree has exactly the layers that were decoded from its files.
-- The compiler checks that readers and dry runs only read, lock and sync.
+- If a store is accepted, its tree has a scenario for each layer that was listed, and building the
+  tree changes no layer. Listing and decoding the files is only tested.
+- If `branch`, `set`, `remove` or `reset` makes an edit, or `adopt` or `delete` starts a job, it's
+  the one in the parsed command line. A dry run starts no job.
+- The compiler checks that the store's functions for readers and dry runs only read, lock and sync.
 
 ## What's only tested
-- That the steps reach the disk whole and in order, and that an interrupted job ends as an unbroken
+- That every step is saved, whole and in order, and that an interrupted job ends as an unbroken
   one would, whichever command comes next. Simulations try kills, power cuts and disk failures, and
   test/kill.py kills the real program at each write, sync, rename and removal. It needs strace, and
   skips itself without it.
+- That an adoption changes no scenario's parent, and that a deletion moves its children just one
+  layer down.
+- That a job which may not write one of its files is refused whole, and that on a disk that ignores
+  case, a new scenario never takes another's file. Both are tried on a simulated disk.
 - That commands which run at once act as if they took turns, and that readers can't keep a writer
   out.
 - The command line, sheets, the files' format, and all that's printed, including a report's
