@@ -6,25 +6,8 @@
   adoption had to leave late's figures alone, and the second makes base exactly late. The other
   reading of "folds the chosen changes" takes only what a planner changed in late. Layers would
   then have to tell a planner's entries from shields.
-- **Should an adopted scenario disappear?** SPEC.md speaks of a layer that's "folded away", but also
-  says that every scenario but the receiving one keeps its figures. So the adopted one stays, as an
-  empty layer, until someone deletes it.
-- **Should a scenario be able to hold a value against later edits of its parent?** SPEC.md has
-  redundant entries removed, so it can't: once its entry has gone as redundant, the scenario follows
-  its parent again. That goes for a removal too: if lean and late both remove lime, lean is adopted,
-  and someone later adds lime to base, then late ships it. If that counts as an item reappearing,
-  removals would have to be kept even when they're redundant.
-- **Where do weights come from?** SPEC.md doesn't say. An entry holds a quantity and a unit weight
-  together, so scenarios can differ in packing. Correcting a weight in base therefore doesn't reach
-  a scenario that has its own entry for that item.
 - **Should a sheet refuse to remove an item that isn't there?** `remove` does, but a sheet doesn't,
   so that it can be loaded twice. So a misspelt removal is accepted, and the item still ships.
-- **Will planners share a store from several machines?** The locks are on folders, which on NFS or
-  SMB may keep out only this machine's commands, so edits could be lost. That would need lock files.
-- **Should there be a way to give up a recorded job?** One that can't be finished, as when a layer
-  is write-protected after a kill, stops every change until the cause is mended. Deleting
-  pending.json by hand also frees the store, but may take back a job that readers saw as done, and
-  leave its shields behind.
 
 ## Rules that must always hold
 1. Adopting or deleting a scenario never changes my other scenarios' items or quantities, at any
@@ -37,9 +20,14 @@
 6. The report's quantities and total weights are exact.
 
 ## Other rules
+- The adopted scenario stays, as an empty layer, until someone deletes it.
 - An adoption prunes every redundant entry of the receiver and of its direct children. A deletion
   prunes the children that it moves. An edit never prunes another layer.
 - `set` or `remove` saves no entry if the parent already says the same.
+- A redundant entry goes, even a removal, and the item then follows the parent. Adding it to the
+  parent later is a new choice, and not a reappearance.
+- Each entry has its own unit weight, so correcting one in base doesn't reach a scenario that has an
+  entry for that item.
 - A quantity is a whole number from 0 up. An item with quantity 0 is still listed, and isn't removed.
 - A unit weight has at most three decimal places.
 - Names are compared exactly, and sorted by their bytes. They can't be empty, have control
@@ -49,7 +37,9 @@
 - A sheet changes only the items that it lists. One bad or repeated row refuses all of it. Spaces
   around a cell or a column's name are ignored, and so are other columns.
 - Base can't be adopted or deleted.
-- A command waits for as long as another one holds the store.
+- A store is used from one machine. A command waits for as long as another one holds it.
+- A recorded job is never given up, since readers have seen it as done. One that can't be finished
+  stops every change until the cause is mended.
 - If any layer is damaged or has lost its parent, every command refuses the store. `init` refuses a
   folder that has a pending.json and no scenarios.
 - An adoption or a deletion that may not save one of its files, such as a write-protected layer or a

@@ -55,7 +55,9 @@ rename, with syncs in between. Commands take turns by `flock`. An adoption has t
 
 Once it's known that the job's files fit and may be written, the job is recorded in
 plans/pending.json. If it's cut off after that, readers see it as done, and the next command that
-changes the store finishes it.
+changes the store finishes it. If that fails, as on a full disk, mend the cause that its message
+names, and try again. **Never delete pending.json:** that would take back a job that readers have
+seen as done.
 
 Keep the store on a disk with a journal, and use it from one machine. On FAT, a power cut during a
 rename can lose the file, and on NFS or SMB the locks may not reach other machines.
