@@ -1,9 +1,9 @@
 import ./cargo { Line }
-import ./tree { Entry, base }
+import ./tree { Figures, base }
 
-fn units(quantity: cargo.Quantity) -> Entry { :carried(Line { quantity, unit_kg: 1 }) }
+fn units(quantity: cargo.Quantity) -> Figures { :carried(Line { quantity, unit_kg: 1 }) }
 
-fn tree_of(layers: [(Name, Name?, List<(cargo.Item, Entry)>)]) -> Tree {
+fn tree_of(layers: [(Name, Name?, List<(cargo.Item, Figures)>)]) -> Tree {
   var tree = Tree.empty()
   for (name, parent, entries) in layers {
     tree.add(name, Layer { parent, entries: Map.of_pairs(entries) })

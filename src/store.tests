@@ -1,8 +1,8 @@
 import ./cargo { Kilograms, Line }
-import ./tree { Entry }
+import ./tree { Figures }
 
 // The figures that take the most bytes to write.
-const longest: Entry =
+const longest: Figures =
   :carried(Line { quantity: Int.max_value(), unit_kg: Kilograms.units(Int.max_value()) })
 
 fn layer_of(parent: Name?, prefix: Str, count: Int) -> Layer {

@@ -12,14 +12,14 @@ pub type Name = Text
 // The one scenario that has no parent.
 pub const base: Name = "base"
 
-// What a layer says about an item. `removed` hides what the layers beneath it say.
-pub type Entry = carried(Line) | removed
+// What a scenario ships of an item. In a layer, `removed` hides what the layers beneath it say.
+pub type Figures = carried(Line) | removed
 
-pub fn Entry.line(self) -> Line? {
+pub fn Figures.line(self) -> Line? {
   if self is :carried(line) { line } else { none }
 }
 
-pub data Layer { parent: Name?, entries: Map<Item, Entry> }
+pub data Layer { parent: Name?, entries: Map<Item, Figures> }
 pub Layer is Json { is_saved = true }
 
 // Why a request can't be carried out.
@@ -59,7 +59,7 @@ pub fn Tree.empty() -> Tree { Tree { layers: Map(), ranks: Map() } }
 pub spec fn Tree.rank(self, name: Name) -> Int { @ranks.get(name) else 0 }
 
 // What a scenario resolves an item to. The nearest layer that mentions the item decides.
-pub spec fn Tree.resolved(self, name: Name, item: Item) -> Entry {
+pub spec fn Tree.resolved(self, name: Name, item: Item) -> Figures {
   decreases @rank(name)
 
   layer = @layers.get(name) else return :removed
@@ -69,12 +69,12 @@ pub spec fn Tree.resolved(self, name: Name, item: Item) -> Entry {
 }
 
 // What a layer on top of `parent` resolves an item to, if it doesn't mention that item.
-pub spec fn Tree.beneath(self, parent: Name?, item: Item) -> Entry {
+pub spec fn Tree.beneath(self, parent: Name?, item: Item) -> Figures {
   if parent is some(name) { @resolved(name, item) } else { :removed }
 }
 
 // What a scenario would resolve an item to, if this were its layer.
-pub spec fn Tree.through(self, layer: Layer, item: Item) -> Entry {
+pub spec fn Tree.through(self, layer: Layer, item: Item) -> Figures {
   layer.entries.get(item) else @beneath(layer.parent, item)
 }
 
@@ -124,15 +124,15 @@ pub spec fn Tree.keeps_all(self, was: Tree) -> Bool {
   }
 }
 
-// Whether this is `was` with `name` resolving `item` to `entry`, and no other entry touched. The
+// Whether this is `was` with `name` resolving `item` to `figures`, and no other entry touched. The
 // layer mentions the item only if it has to.
-pub spec fn Tree.is_edit(self, was: Tree, name: Name, item: Item, entry: Entry) -> Bool {
+pub spec fn Tree.is_edit(self, was: Tree, name: Name, item: Item, figures: Figures) -> Bool {
   @differs_only_in(was, name)
     and @layers.get(name) is some(layer)
     and was.layers.get(name) is some(earlier)
     and layer.parent == earlier.parent
-    and @resolved(name, item) == entry
-    and layer.entries.has(item) == (entry != was.beneath(layer.parent, item))
+    and @resolved(name, item) == figures
+    and layer.entries.has(item) == (figures != was.beneath(layer.parent, item))
     and every other: Item {
       other == item or layer.entries.get(other) == earlier.entries.get(other)
     }
@@ -154,7 +154,7 @@ pub fn Tree.parent(self, name: Name) -> Name {
 }
 
 // Looks for an item in the layer `top`, and then in those beneath it.
-pub fn Tree.find(self, top: Name?, item: Item) -> Entry {
+pub fn Tree.find(self, top: Name?, item: Item) -> Figures {
   require if top is some(name) { @has(name) }
   claim result == @beneath(top, item)
 
@@ -182,7 +182,7 @@ pub fn Tree.cargo(self, name: Name) -> Cargo {
     }
   }
 
-  var nearest = Map<Item, Entry>(), next: read Name? = name
+  var nearest = Map<Item, Figures>(), next: read Name? = name
   while next is some(current) {
     invariant every item: Item {
       (nearest.get(item) else @beneath(next, item)) == @resolved(name, item)
@@ -197,8 +197,8 @@ pub fn Tree.cargo(self, name: Name) -> Cargo {
   }
 
   var cargo = Map<Item, Line>()
-  for item, entry in nearest {
-    if entry is :carried(line) { cargo[item] = line }
+  for item, figures in nearest {
+    if figures is :carried(line) { cargo[item] = line }
   }
 
   cargo
@@ -230,16 +230,16 @@ pub fn Tree.add(edit self, name: Name, take layer: Layer) {
   @layers[name] = layer
 }
 
-// Makes a scenario resolve an item to `entry`. The layer keeps that only if it's a difference.
-pub fn Tree.put(edit self, name: Name, item: Item, entry: Entry) {
+// Makes a scenario resolve an item to `figures`. The layer keeps them only if they differ.
+pub fn Tree.put(edit self, name: Name, item: Item, figures: Figures) {
   require @has(name)
-  claim @is_edit(old self, name, item, entry)
+  claim @is_edit(old self, name, item, figures)
 
   spec was = self
-  if entry == @find(@layers[name].parent, item) {
+  if figures == @find(@layers[name].parent, item) {
     @layers[name].entries.swap_remove(item)
   } else {
-    @layers[name].entries[item] = entry
+    @layers[name].entries[item] = figures
   }
 
   proof below_a_change(was, self, name, @layers[name].parent, item)

@@ -1,4 +1,4 @@
-fn units(quantity: cargo.Quantity) -> Entry { :carried(Line { quantity, unit_kg: 1 }) }
+fn units(quantity: cargo.Quantity) -> Figures { :carried(Line { quantity, unit_kg: 1 }) }
 
 // base <- lean <- leaner, and base <- late.
 fn sample() -> Tree {
