@@ -18,8 +18,16 @@
 4. An interrupted command leaves nothing half made that could change what a later command does.
 5. A change that I was told is done is never lost, even if others work on the store at once.
 6. The report's quantities and total weights are exact.
+7. A kill at any point leaves the same entries held, once the job is finished, as an unbroken run
+   would.
 
 ## Other rules
+- An entry that an adoption writes as a shield is *held*, removals included. Every other entry is a
+  planner's *own*, as are all that were saved before there were holds.
+- A `set`, `remove` or sheet row that succeeds ends that entry's hold, even with the same figures.
+  `remove` fails on a held removal, as on any item that isn't shipped, and so leaves the hold.
+- An entry that a deletion hands to a child stays held or own. Whatever an adoption changes in the
+  receiver is the receiver's own. A hold there stays if the adopted entry only repeats its figures.
 - The adopted scenario stays, as an empty layer, until someone deletes it.
 - An adoption prunes every redundant entry of the receiver and of its direct children. A deletion
   prunes the children that it moves. An edit never prunes another layer.

@@ -33,7 +33,7 @@ The adopted scenario stays, as an empty layer.
     sealift delete lean        # any scenarios on top of it move to its parent
     sealift list               # every scenario, with its parent and weight
     sealift show late          # its items
-    sealift diff late          # the entries in its own layer
+    sealift diff late          # the entries in its layer, with `held` after a shield
     sealift reset late lime    # drops one of those, so that the item follows the parent again
 
 In a sheet for `load`, a quantity may be the word `removed`, and an empty unit_kg keeps the item's
@@ -49,7 +49,7 @@ weight.
 ## How it works
 Each layer is a file, plans/scenarios/NAME.json, and each step replaces one file by an atomic
 rename, with syncs in between. Commands take turns by `flock`. An adoption has three kinds of step:
-1. **Shield.** Each other branch of the parent gets its own entries for the values about to change.
+1. **Shield.** Each other branch of the parent gets held entries for the values about to change.
 2. **Fold.** The parent takes all of the chosen changes, in one write.
 3. **Prune.** Entries that only repeat what's inherited are removed.
 

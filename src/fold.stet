@@ -4,7 +4,7 @@
 // right at each one, and running the job again from there ends as an unbroken run would have.
 import json { Json }
 import ./cargo { Item }
-import ./tree { Layer, Name, Refusal, Tree }
+import ./tree { Entry, Layer, Name, Refusal, Tree }
 
 pub type Job = adopt(Name) | delete(Name)
 pub Job is Json { is_saved = true }
@@ -137,7 +137,7 @@ fn adopt<E>(edit tree: Tree, chosen: Name, save: fn(Tree, Step) fails E) {
   shield_children(edit tree, receiver, chosen, save)
 
   // This is the only step that changes any figures, and it's a single write.
-  folded = pruned(tree, merged(tree.layers[receiver], tree.layers[chosen]))
+  folded = pruned(tree, merged(tree.layers[receiver], changes(tree, chosen)))
   prove every item: Item { tree.through(folded, item) == tree.resolved(chosen, item) }
   prove every item: Item {
     tree.resolved(receiver, item) == tree.resolved(chosen, item) or tree.is_covered(receiver, item)
@@ -307,14 +307,14 @@ spec fn has_same_parents(tree: Tree, was: Tree) -> Bool {
   }
 }
 
-// Whether the layer has its own entry for each item on which `receiver` and `chosen` differ.
+// Whether the layer has an entry for each item on which `receiver` and `chosen` differ.
 spec fn is_shielded(layer: Layer, tree: Tree, receiver: Name, chosen: Name) -> Bool {
   every item: Item {
     layer.entries.has(item) or tree.resolved(receiver, item) == tree.resolved(chosen, item)
   }
 }
 
-// Returns `sibling`'s layer, with an entry of its own for each item that it inherits and `chosen`
+// Returns `sibling`'s layer, with a held entry for each item that it inherits and `chosen`
 // changes. For an item that `chosen` adds, that entry is a removal.
 fn shielded(tree: Tree, sibling: Name, chosen: Name) -> Layer {
   require tree.has(sibling) and tree.has(chosen)
@@ -328,13 +328,23 @@ fn shielded(tree: Tree, sibling: Name, chosen: Name) -> Layer {
   for item, entry in tree.layers[chosen].entries {
     if layer.entries.has(item) { continue }
     inherited = tree.find(layer.parent, item)
-    if inherited != entry { layer.entries[item] = inherited }
+    if inherited != entry.figures { layer.entries[item] = Entry.held(inherited) }
   }
 
   prove every item, entry in tree.layers[chosen].entries {
-    layer.entries.has(item) or entry == tree.beneath(layer.parent, item)
+    layer.entries.has(item) or entry.figures == tree.beneath(layer.parent, item)
   }
 
+  layer
+}
+
+// Returns the entries that adopting `chosen` changes in its parent, each as a planner's own. One
+// that only repeats the parent is left out, so that it can't end a hold there.
+fn changes(tree: Tree, chosen: Name) -> Layer {
+  require tree.has(chosen)
+
+  var layer = pruned(tree, tree.layers[chosen])
+  for _, edit entry in layer.entries { entry.is_held = false }
   layer
 }
 
@@ -358,6 +368,6 @@ fn pruned(tree: Tree, layer: Layer) -> Layer {
   claim every item: Item { tree.through(result, item) == tree.through(layer, item) }
   claim tree.repeats_nothing(result)
 
-  entries = layer.entries.filter((item, entry) => entry != tree.find(layer.parent, item))
+  entries = layer.entries.filter((item, entry) => entry.figures != tree.find(layer.parent, item))
   Layer { parent: layer.parent, entries }
 }

@@ -3,10 +3,12 @@ import ./tree { Figures, base }
 
 fn units(quantity: cargo.Quantity) -> Figures { :carried(Line { quantity, unit_kg: 1 }) }
 
+// All of its entries are a planner's own.
 fn tree_of(layers: [(Name, Name?, List<(cargo.Item, Figures)>)]) -> Tree {
   var tree = Tree.empty()
   for (name, parent, entries) in layers {
-    tree.add(name, Layer { parent, entries: Map.of_pairs(entries) })
+    own = Map.of(entries, ((item, figures)) => (item, Entry.own(figures)))
+    tree.add(name, Layer { parent, entries: own })
   }
 
   tree
@@ -22,11 +24,12 @@ test "the other branches get their old values before the fold, and pruning comes
   adopt(edit tree, "lean", (_, step) => steps.push("{step.action.name} {step.name}"))
 
   expect steps == ["shield late", "fold base", "prune late", "prune lean"]
-  expect tree == tree_of([
-    (base, none, [("diesel", units(700)), ("tyres", units(8))]),
-    ("lean", base, []),
-    ("late", base, [("lime", units(40)), ("tyres", :removed)]),
-  ])
+  var expected =
+    tree_of([(base, none, [("diesel", units(700)), ("tyres", units(8))]), ("lean", base, [])])
+  shields: Map<Item, Entry> =
+    Map.of_pairs([("lime", Entry.held(units(40))), ("tyres", Entry.held(:removed))])
+  expected.add("late", Layer { parent: base, entries: shields })
+  expect tree == expected
 }
 
 test "a removal that's folded into a middle layer still hides base's item" {
@@ -53,14 +56,17 @@ test "a deleted layer's removals and values pass to its children" {
   delete(edit tree, "lean", (_, _) => {})
 
   expect tree.layers.keys() == ["base", "leaner"]
-  expect tree.layers["leaner"]
-    == Layer { parent: base, entries: Map.of_pairs([("diesel", units(700)), ("lime", :removed)]) }
+  expect tree.layers["leaner"] == Layer {
+    parent: base,
+    entries: Map.of_pairs([("diesel", Entry.own(units(700))), ("lime", Entry.own(:removed))]),
+  }
+
   expect Job.delete(base).run(edit tree, (_, _) => {}) fails Refusal.undeletable(base)
 }
 
 // Generated trees have three items with few values, so that layers often agree and overlap.
 type Mention = silent | removes | one | two
-data Sketch { parent: u8, mentions: [Mention; 3] }
+data Sketch { parent: u8, mentions: [Mention; 3], holds: [Bool; 3] }
 type Sketches = List<Sketch> where 2 <= it.size <= 8
 
 fn name_at(index: Int) -> Name {
@@ -75,12 +81,14 @@ fn build(sketches: Sketches) -> Tree {
     var layer = Layer { parent: none, entries: Map() }
     if index > 0 { layer.parent = name_at(parent_index(sketches, index)) }
     for item, mention in sketch.mentions {
-      layer.entries["{item}"] = match mention {
+      figures: Figures = match mention {
         :silent => continue
         :removes => :removed
         :one => units(1)
         :two => units(2)
       }
+
+      layer.entries["{item}"] = Entry { figures, is_held: sketch.holds[item] }
     }
 
     tree.add(name_at(index), layer)
@@ -111,7 +119,7 @@ fn model_cargo(sketches: Sketches, index: Int) -> cargo.Cargo {
 
 fn has_only_differences(tree: Tree, name: Name) -> Bool {
   layer = tree.layers[name]
-  layer.entries.all((item, entry) => entry != tree.find(layer.parent, item))
+  layer.entries.all((item, entry) => entry.figures != tree.find(layer.parent, item))
 }
 
 test "an adoption agrees with the model at every step, and can resume from each" (

@@ -363,6 +363,73 @@ test "an adoption gives the parent its child's figures, and changes no others" w
   })
 }
 
+// Returns the items whose entries in a scenario are held.
+fn held_items(scenario: Str) -> List<Text> {
+  lines = output("diff {scenario}").lines().filter(line => line.ends_with("  held"))
+  lines.map(line => Text(line.cut(' ').0))
+}
+
+test "diff marks the entries that an adoption wrote as shields, and no others" with scenarios {
+  with_plans(() => {
+    _ = output("adopt lean")
+    expect output("diff late") == """
+      item           inherited              here
+      diesel  700 x 180.000 kg  950 x 180.000 kg
+      lime                none  40 x 1000.000 kg  held
+      tyres    8 x 2400.500 kg              none  held
+
+      """
+    expect ["base", "lean", "leaner"].all(name => held_items(name).is_empty())
+  })
+}
+
+test "an edit ends its item's hold if it succeeds, even with the same figures" with scenarios {
+  with_plans(() => {
+    _ = output("adopt lean")
+    (command, row, exit_code, left) = each(
+      ("set late lime 40", "", 0, "tyres"),
+      ("remove late lime", "", 0, "tyres"),
+      ("reset late lime", "", 0, "tyres"),
+      ("load late -", "lime,40,", 0, "tyres"),
+      ("load late -", "tyres,removed,", 0, "lime"),
+      ("remove late tyres", "", 1, "lime tyres"),
+      ("load late -", "lime,40,\ntyres,8,", 1, "lime tyres"),
+      ("set base lime 40 --kg 1000", "", 0, "lime tyres"),
+    )
+    expect run_command(command, input: "item,quantity,unit_kg\n{row}\n").exit_code == exit_code
+    expect held_items("late").join(" ") == left
+  })
+}
+
+test "an entry that a deletion hands to a child stays held or own" with scenarios {
+  with_plans(() => {
+    _ = output("adopt lean")
+    expect output("branch later --from late") == "" and output("set later tyres 1 --kg 1") == ""
+    _ = output("delete late")
+    expect output("diff later") == """
+      item           inherited              here
+      diesel  700 x 180.000 kg  950 x 180.000 kg
+      lime                none  40 x 1000.000 kg  held
+      tyres    8 x 2400.500 kg      1 x 1.000 kg
+
+      """
+  })
+}
+
+test "an adoption ends a hold in the receiver only where it changes the figures" with scenarios {
+  with_plans(() => {
+    // Later is left with an entry for lime that only repeats the one that late holds.
+    expect output("branch later --from late") == "" and output("set later lime 41") == ""
+    expect output("set base lime 41") == ""
+    _ = output("adopt lean")
+    expect output("set later tyres 1 --kg 1") == ""
+    expect held_items("late") == ["lime", "tyres"] and output("diff later").contains("lime")
+
+    _ = output("adopt later")
+    expect held_items("late") == ["lime"]
+  })
+}
+
 test "a deletion changes no other figures" with scenarios {
   with_plans(() => {
     was = ["base", "late", "leaner"].map(name => output("show {name}"))
@@ -526,7 +593,9 @@ test "a reader sees a recorded job as done, and a writer finishes it first" with
   })
 }
 
-const reads: List<Text> = ["list", "show base", "show late", "show lean", "show leaner"]
+const reads: List<Text> = [
+  "list", "show base", "show late", "show lean", "show leaner", "diff late",
+]
 
 test "whatever fails, a store is made whole or not at all" with scenarios {
   with_empty_machine(() => check_all_or_nothing("init", reads: ["show base"]))

@@ -52,7 +52,9 @@ pub fn Request.input(self) -> Text {
 }
 
 type Figures = absent | shipped(Count, Packing)
-data Sheet { parent: Scenario?, entries: Map<Good, Figures> = Map() }
+
+// `held` says nothing about a good that has no entry.
+data Sheet { parent: Scenario?, entries: Map<Good, Figures> = Map(), held: Set<Good> = Set() }
 pub type Model { sheets: Map<Scenario, Sheet> }
 
 pub fn Model.new() -> Model {
@@ -68,9 +70,17 @@ fn Model.children(self, parent: Scenario) -> List<Scenario> {
   Scenario.all.filter(name => @sheets.get(name)?.parent == parent)
 }
 
-fn Model.write(edit self, name: Scenario, good: Good, figures: Figures) {
+fn Model.has_entry(self, name: Scenario, good: Good) -> Bool { @sheets[name].entries.has(good) }
+
+fn Model.is_held(self, name: Scenario, good: Good) -> Bool {
+  @has_entry(name, good) and @sheets[name].held.has(good)
+}
+
+fn Model.write(edit self, name: Scenario, good: Good, figures: Figures, is_held: Bool = false) {
   @sheets[name].entries.swap_remove(good)
+  @sheets[name].held.swap_remove(good)
   if @figures(name, good) != figures { @sheets[name].entries[good] = figures }
+  if is_held { @sheets[name].held.add(good) }
 }
 
 fn Model.set(edit self, name: Scenario, good: Good, count: Count, packing: Packing?) -> Bool {
@@ -80,8 +90,14 @@ fn Model.set(edit self, name: Scenario, good: Good, count: Count, packing: Packi
 }
 
 // Gives `name` the cargo that `source` has in `was`.
-fn Model.copy_cargo(edit self, name: Scenario, was: Model, source: Scenario) {
-  for good in Good.all { @write(name, good, was.figures(source, good)) }
+fn Model.copy_cargo(
+  edit self,
+  name: Scenario,
+  was: Model,
+  source: Scenario,
+  is_held: fn(Good) -> Bool,
+) {
+  for good in Good.all { @write(name, good, was.figures(source, good), is_held(good)) }
 }
 
 // Returns the model after a request, or none if that's refused.
@@ -115,15 +131,25 @@ pub fn Model.after(self, request: Request) -> Model? {
     }
     :adopt(name) => {
       parent = try @sheets.get(name)?.parent
-      next.copy_cargo(parent, self, name)
-      for child in @children(parent) { next.copy_cargo(child, self, child) }
+      next.copy_cargo(parent, self, name, good => {
+        @is_held(parent, good) and @figures(parent, good) == @figures(name, good)
+      })
+
+      // Any entry that a child gains is a shield.
+      for child in @children(parent) {
+        next.copy_cargo(child, self, child, good => {
+          @is_held(child, good) or not @has_entry(child, good)
+        })
+      }
     }
     :delete(name) => {
       parent = try @sheets.get(name)?.parent
       next.sheets.swap_remove(name)
       for child in @children(name) {
         next.sheets[child].parent = parent
-        next.copy_cargo(child, self, child)
+        next.copy_cargo(child, self, child, good => {
+          @is_held(if @has_entry(child, good) { child } else { name }, good)
+        })
       }
     }
   }
@@ -168,7 +194,8 @@ pub fn Model.diff(self, name: Scenario) -> Text {
   var text = "item inherited here\n"
   for good in Good.all {
     here = @sheets[name].entries.get(good) else continue
-    text.add("{good.name} {@figures(@sheets[name].parent, good).words()} {here.words()}\n")
+    text.add("{good.name} {@figures(@sheets[name].parent, good).words()} {here.words()}")
+    text.add(if @is_held(name, good) { " held\n" } else { "\n" })
   }
 
   text

@@ -30,13 +30,15 @@ pub fn overview(tree: Tree) -> Text {
   unicode.format_table(rows, [:left, :left, :right, :right, :right])
 }
 
-// The entries that one layer holds, beside what it would inherit without them.
+// The entries of one layer, beside what it would inherit without them.
 pub fn differences(tree: Tree, name: Name) -> Text {
   layer = tree.layers[name]
   var rows: List<List<Text>> = [["item", "inherited", "here"]]
   for item in layer.entries.keys().sorted() {
-    inherited = tree.find(layer.parent, item)
-    rows.push([item, figures(inherited.line()), figures(layer.entries[item].line())])
+    (inherited, entry) = (tree.find(layer.parent, item), layer.entries[item])
+    var row: List<Text> = [item, figures(inherited.line()), figures(entry.figures.line())]
+    if entry.is_held { row.push("held") }
+    rows.push(row)
   }
 
   unicode.format_table(rows, [:left, :right, :right])

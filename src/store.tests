@@ -1,9 +1,11 @@
 import ./cargo { Kilograms, Line }
-import ./tree { Figures }
+import ./tree { Entry }
 
-// The figures that take the most bytes to write.
-const longest: Figures =
-  :carried(Line { quantity: Int.max_value(), unit_kg: Kilograms.units(Int.max_value()) })
+// The entry that takes the most bytes to write.
+const longest = Entry.held(:carried(Line {
+  quantity: Int.max_value(),
+  unit_kg: Kilograms.units(Int.max_value()),
+}))
 
 fn layer_of(parent: Name?, prefix: Str, count: Int) -> Layer {
   var layer = Layer { parent, entries: Map() }
@@ -40,4 +42,16 @@ test "a layer's file is within its bound" (layer: Layer) {
 test "so is one with the longest figures, and names that need escapes" {
   layer = layer_of(Name(`"`.repeat(250)), `\`.repeat(each(0, 1000)), each(0, 1000))
   expect encode("plans", base, layer, json.max_size).size <= size_bound(layer)
+}
+
+test "a layer reads back as it was saved" (layer: Layer) {
+  expect json.decode_saved<Layer>(encode("plans", base, layer, json.max_size)) == layer
+}
+
+test "a layer from before there were holds has only own entries, and is written as it was" {
+  saved = `{"parent":"base","entries":{"lime":"removed","tyres":{"carried":{"quantity":8,"unit_kg":2400.500}}}}`
+  layer = json.decode_saved<Layer>(saved)
+  expect layer.entries.values()
+    == [Entry.own(:removed), Entry.own(:carried(Line { quantity: 8, unit_kg: 2400.5 }))]
+  expect encode("plans", "lean", layer, json.max_size) == "{saved}\n"
 }

@@ -19,7 +19,32 @@ pub fn Figures.line(self) -> Line? {
   if self is :carried(line) { line } else { none }
 }
 
-pub data Layer { parent: Name?, entries: Map<Item, Figures> }
+// What a layer says about an item. It's held if an adoption wrote it as a shield, so that nobody
+// chose it for this scenario. Otherwise it's a planner's own.
+pub data Entry { figures: Figures, is_held: Bool }
+
+pub fn Entry.own(figures: Figures) -> Entry { Entry { figures, is_held: false } }
+pub fn Entry.held(figures: Figures) -> Entry { Entry { figures, is_held: true } }
+
+// In a file, a planner's own entry is just its figures.
+pub type SavedEntry = carried(Line) | removed | held(Figures)
+
+pub Entry is StandIn {
+  fn stand_in(self) -> SavedEntry {
+    if @is_held { return :held(@figures) }
+    if @figures is :carried(line) { :carried(line) } else { :removed }
+  }
+
+  fn from_stand_in(take saved: SavedEntry) -> Entry? {
+    match saved {
+      :carried(line) => Entry.own(:carried(line))
+      :removed => Entry.own(:removed)
+      :held(figures) => Entry.held(figures)
+    }
+  }
+}
+
+pub data Layer { parent: Name?, entries: Map<Item, Entry> }
 pub Layer is Json { is_saved = true }
 
 // Why a request can't be carried out.
@@ -63,7 +88,7 @@ pub spec fn Tree.resolved(self, name: Name, item: Item) -> Figures {
   decreases @rank(name)
 
   layer = @layers.get(name) else return :removed
-  if layer.entries.get(item) is some(entry) { return entry }
+  if layer.entries.get(item) is some(entry) { return entry.figures }
   parent = layer.parent else return :removed
   @resolved(parent, item)
 }
@@ -75,7 +100,7 @@ pub spec fn Tree.beneath(self, parent: Name?, item: Item) -> Figures {
 
 // What a scenario would resolve an item to, if this were its layer.
 pub spec fn Tree.through(self, layer: Layer, item: Item) -> Figures {
-  layer.entries.get(item) else @beneath(layer.parent, item)
+  layer.entries.get(item)?.figures else @beneath(layer.parent, item)
 }
 
 // Whether every child of `name` has its own entry for the item, so that none inherits it.
@@ -87,7 +112,7 @@ pub spec fn Tree.is_covered(self, name: Name, item: Item) -> Bool {
 
 // Whether the layer has no entry that only repeats what it would inherit.
 pub spec fn Tree.repeats_nothing(self, layer: Layer) -> Bool {
-  every item, entry in layer.entries { entry != @beneath(layer.parent, item) }
+  every item, entry in layer.entries { entry.figures != @beneath(layer.parent, item) }
 }
 
 pub spec fn Tree.is_pruned(self, name: Name) -> Bool {
@@ -125,7 +150,7 @@ pub spec fn Tree.keeps_all(self, was: Tree) -> Bool {
 }
 
 // Whether this is `was` with `name` resolving `item` to `figures`, and no other entry touched. The
-// layer mentions the item only if it has to.
+// layer mentions the item only if it has to, and then as a planner's own.
 pub spec fn Tree.is_edit(self, was: Tree, name: Name, item: Item, figures: Figures) -> Bool {
   @differs_only_in(was, name)
     and @layers.get(name) is some(layer)
@@ -133,6 +158,7 @@ pub spec fn Tree.is_edit(self, was: Tree, name: Name, item: Item, figures: Figur
     and layer.parent == earlier.parent
     and @resolved(name, item) == figures
     and layer.entries.has(item) == (figures != was.beneath(layer.parent, item))
+    and layer.entries.get(item)?.is_held != true
     and every other: Item {
       other == item or layer.entries.get(other) == earlier.entries.get(other)
     }
@@ -165,7 +191,7 @@ pub fn Tree.find(self, top: Name?, item: Item) -> Figures {
     decreases if next is some(at) { @rank(at) + 1 } else { 0 }
 
     layer = @layers[name]
-    if layer.entries.get(item) is some(entry) { return entry }
+    if layer.entries.get(item) is some(entry) { return entry.figures }
     next = layer.parent
   }
 
@@ -190,7 +216,7 @@ pub fn Tree.cargo(self, name: Name) -> Cargo {
 
     layer = @layers[current]
     for item, entry in layer.entries {
-      if not nearest.has(item) { nearest[item] = entry }
+      if not nearest.has(item) { nearest[item] = entry.figures }
     }
 
     next = layer.parent
@@ -230,7 +256,8 @@ pub fn Tree.add(edit self, name: Name, take layer: Layer) {
   @layers[name] = layer
 }
 
-// Makes a scenario resolve an item to `figures`. The layer keeps them only if they differ.
+// Makes a scenario resolve an item to `figures`. The layer keeps them only if they differ, and
+// then as a planner's own.
 pub fn Tree.put(edit self, name: Name, item: Item, figures: Figures) {
   require @has(name)
   claim @is_edit(old self, name, item, figures)
@@ -239,7 +266,7 @@ pub fn Tree.put(edit self, name: Name, item: Item, figures: Figures) {
   if figures == @find(@layers[name].parent, item) {
     @layers[name].entries.swap_remove(item)
   } else {
-    @layers[name].entries[item] = figures
+    @layers[name].entries[item] = Entry.own(figures)
   }
 
   proof below_a_change(was, self, name, @layers[name].parent, item)

@@ -31,6 +31,10 @@ branch plain --from mid
 branch leaner --from lean
 set leaner diesel 900
 branch side
+branch salty
+set salty salt 6
+adopt salty
+reset side salt
 """
 
 
@@ -49,7 +53,8 @@ def figures(store):
     def resolve(name):
         layer = saved[name]
         inherited = resolve(layer["parent"]) if "parent" in layer else {}
-        entries = {**inherited, **layer["entries"]}
+        here = {item: entry["held"] if "held" in entry else entry for item, entry in layer["entries"].items()}
+        entries = {**inherited, **here}
         return {item: entry for item, entry in entries.items() if entry != "removed"}
 
     return {name: resolve(name) for name in saved}
@@ -108,6 +113,7 @@ if not shutil.which("strace") or subprocess.run(["strace", "-o", "/dev/null", "t
 for line in SETUP.splitlines():
     run("start", line)
 before = figures("start")
+assert "held" in layers("start")["mid"]["entries"]["salt"]
 
 kill_everywhere("adopt lean", {**before, "mid": before["lean"]})
 kill_everywhere("adopt mid", {**before, "base": before["mid"]})
