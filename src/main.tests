@@ -430,6 +430,16 @@ test "an adoption ends a hold in the receiver only where it changes the figures"
   })
 }
 
+test "a second adoption doesn't put back the lime that the first one removed" with scenarios {
+  with_plans(() => {
+    _ = output("adopt lean")
+    was = saved_files("plans")
+    ran = run_command(each("adopt late", "adopt late --dry-run"))
+    expect not output("show base").contains("lime")
+    expect (ran.exit_code, ran.stdout) == (1, "") and saved_files("plans") == was
+  })
+}
+
 test "a deletion changes no other figures" with scenarios {
   with_plans(() => {
     was = ["base", "late", "leaner"].map(name => output("show {name}"))
