@@ -4,7 +4,7 @@ import server/scenarios {
   CommandResult, HostProcess, check_all_or_nothing, check_concurrent, main_host, power_loss,
   read_file, remove_file, run_command, set_disk_fault, start_command, wait, write_file,
 }
-import ./model { Model, Request }
+import ./model { Good, Model, Request, Scenario }
 
 // Runs a command that has to succeed, and returns what it prints.
 fn output(command: Str) -> Text {
@@ -875,6 +875,55 @@ test "every command agrees with a plain model" (requests: Requests) with scenari
     for name in plain.names() {
       expect single_spaced(output("show {name.name}")) == plain.show(name)
       expect single_spaced(output("diff {name.name}")) == plain.diff(name)
+    }
+  })
+}
+
+// A good's line in what `show` prints, which is empty if the scenario doesn't ship it.
+fn shown(name: Scenario, good: Good) -> Text {
+  lines = single_spaced(run_command("show {name.name}").stdout).lines()
+  lines.first_where(line => line.starts_with(good.name)) else ""
+}
+
+// This knows nothing of shields or holds. It only notes the figures that planners ask for, which go
+// with a layer when that's folded into another.
+test "an adoption changes a figure only to one that a planner chose" (requests: Requests)
+    with scenarios {
+  with_empty_machine(() => {
+    expect output("init") == ""
+    var parents = Map<Scenario, Scenario>(), chosen = Set<(Scenario, Good, Text)>()
+    for request in opening + requests + Scenario.all.map(name => Request.adopt(name)) {
+      receiver = if request is :adopt(name) { parents.get(name) } else { none }
+      was = if receiver is some(name) { Good.all.map(good => shown(name, good)) } else { [] }
+      if run_command(request.arguments(), input: request.input()).exit_code != 0 { continue }
+
+      match request {
+        :branch(name, from) => parents[name] = from
+        :set(name, good, _, _) | :remove(name, good) =>
+          _ = chosen.add((name, good, shown(name, good)))
+        :load(name, rows) => for row in rows { chosen.add((name, row.good, shown(name, row.good))) }
+        :reset(name, good) => chosen.retain(choice => (choice.0, choice.1) != (name, good))
+        :adopt(name) => {
+          for at, good in Good.all {
+            now = shown(parents[name], good)
+            if now == was[at] { continue }
+            expect chosen.has((name, good, now))
+            chosen.add((parents[name], good, now))
+          }
+
+          chosen.retain(choice => choice.0 != name)
+        }
+        :delete(name) => {
+          heirs = Scenario.all.filter(child => parents.get(child) == name)
+          for heir in heirs { parents[heir] = parents[name] }
+          for (owner, good, line) in chosen.keys() {
+            if owner == name { chosen.extend(heirs.map(heir => (heir, good, line))) }
+          }
+
+          parents.swap_remove(name)
+          chosen.retain(choice => choice.0 != name)
+        }
+      }
     }
   })
 }
