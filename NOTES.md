@@ -1,11 +1,6 @@
 # Notes
 
 ## Open questions
-- **Should a second adoption undo the first?** If lean removes lime and is adopted, and then its
-  sibling late is adopted, base has lime again, though nobody touched lime in late. The first
-  adoption had to leave late's figures alone, and the second makes base exactly late. The other
-  reading of "folds the chosen changes" takes only what a planner changed in late. Layers would
-  then have to tell a planner's entries from shields.
 - **Should a sheet refuse to remove an item that isn't there?** `remove` does, but a sheet doesn't,
   so that it can be loaded twice. So a misspelt removal is accepted, and the item still ships.
 
@@ -13,8 +8,9 @@
 1. Adopting or deleting a scenario never changes my other scenarios' items or quantities, at any
    step, even if the program is killed or the power fails.
 2. I see the receiving scenario entirely as it was, or entirely as the adopted one, and never a mix.
-3. An item that I removed never comes back because a layer was folded away, except to a scenario
-   that adopts one which ships it. The first open question is about that exception.
+3. An item that I removed never comes back because a layer was folded away. An adoption never puts
+   back what an earlier one changed or removed, unless a planner chose that item's figures for the
+   adopted scenario, or I say `--overwrite`.
 4. An interrupted command leaves nothing half made that could change what a later command does.
 5. A change that I was told is done is never lost, even if others work on the store at once.
 6. The report's quantities and total weights are exact.

@@ -30,6 +30,15 @@ scenario's items before and after, and with `--dry-run` it saves nothing.
 
 The adopted scenario stays, as an empty layer.
 
+Late still ships its lime and no tyres, by entries that the adoption wrote for it. Those are *held*:
+nobody chose them, and adopting them would undo the first adoption. So `adopt late` is now refused,
+as long as a held entry differs from what late inherits. For each such item, either:
+- `reset` it, to follow the parent, or
+- choose its figures, even the same ones, with `set`, `remove` or a sheet. To keep a held removal,
+  use a sheet's `removed` row, since `remove` needs an item that's shipped.
+
+`adopt late --overwrite` adopts the held entries as they are.
+
     sealift delete lean        # any scenarios on top of it move to its parent
     sealift list               # every scenario, with its parent and weight
     sealift show late          # its items

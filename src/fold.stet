@@ -37,6 +37,21 @@ pub fn Job.check(self, tree: Tree) {
   }
 }
 
+// Fails if the job can't be done, or would undo an earlier adoption without leave to overwrite it.
+// This is only for a new job: one that's been recorded is finished whatever is held.
+pub fn Job.check_new(self, tree: Tree, may_overwrite: Bool) {
+  @check(tree)
+  :adopt(chosen) = self else return
+  if may_overwrite { return }
+
+  layer = tree.layers[chosen]
+  held = layer.entries.filter((item, entry) => {
+    entry.is_held and entry.figures != tree.find(layer.parent, item)
+  })
+
+  if held.keys().min() is some(first) { fail Refusal.holds(chosen, count: held.size, first: first) }
+}
+
 // Whether `stage` is one that this job may leave on the disk, if it began with `was`.
 pub spec fn Job.allows(self, was: Tree, stage: Tree) -> Bool {
   match self {

@@ -31,7 +31,7 @@ type Command =
   | show(scenario: Name)  // print a scenario's items and weight
   | diff(scenario: Name)  // print the entries in its layer
   | list  // print a line for each scenario
-  | adopt(scenario: Name, Reporting)  // merge a scenario into its parent
+  | adopt(scenario: Name, Reporting, Adopting)  // merge a scenario into its parent
   | delete(scenario: Name, Reporting)  // delete a scenario, and keep those on top of it
 
 data Branch {
@@ -45,6 +45,10 @@ data Weight {
 data Reporting {
   dry_run: Bool,  // print the report, and change nothing
   brief: Bool,    // leave the items out of the report
+}
+
+data Adopting {
+  overwrite: Bool,  // adopt held entries too, though that undoes an earlier adoption
 }
 
 Options is cli.Cli { store as "-s --store DIR", command as "COMMAND" }
@@ -67,10 +71,11 @@ fn run(folder: Path, command: Command) {
   claim before edits.remove(_, name, item) { command == :remove(name, item) }
   claim before edits.reset(_, name, item) { command == :reset(name, item) }
 
-  // A dry run never starts a real job.
-  claim before store.carry_out(_, job) {
+  // A dry run never starts a real job, and only --overwrite gives leave to overwrite.
+  claim before store.carry_out(_, job, may_overwrite) {
     match command {
-      :adopt(name, reporting) => job == :adopt(name) and not reporting.dry_run
+      :adopt(name, reporting, adopting) =>
+        job == :adopt(name) and not reporting.dry_run and may_overwrite == adopting.overwrite
       :delete(name, reporting) => job == :delete(name) and not reporting.dry_run
       else => false
     }
@@ -104,17 +109,18 @@ fn run(folder: Path, command: Command) {
       print(report.differences(tree, name))
     }
     :list => print(report.overview(store.read(folder)))
-    :adopt(name, reporting) => run_job(folder, :adopt(name), reporting)
-    :delete(name, reporting) => run_job(folder, :delete(name), reporting)
+    :adopt(name, reporting, adopting) =>
+      run_job(folder, :adopt(name), reporting, may_overwrite: adopting.overwrite)
+    :delete(name, reporting) => run_job(folder, :delete(name), reporting, may_overwrite: false)
   }
 }
 
 // The store is unlocked again before the report is printed, so a pager holds nobody up.
-fn run_job(folder: Path, job: Job, reporting: Reporting) {
+fn run_job(folder: Path, job: Job, reporting: Reporting, may_overwrite: Bool) {
   outcome = if reporting.dry_run {
-    store.preview(folder, job)
+    store.preview(folder, job, may_overwrite)
   } else {
-    store.carry_out(folder, job)
+    store.carry_out(folder, job, may_overwrite)
   }
 
   if reporting.dry_run { print("dry run: nothing is saved\n\n") }

@@ -440,6 +440,110 @@ test "a second adoption doesn't put back the lime that the first one removed" wi
   })
 }
 
+fn holds_message(count: Str, first: Str) -> Text {
+  "late has {count} that would undo an earlier adoption, starting with {first}. "
+    + "Use `reset` to follow the parent, or --overwrite to adopt the held figures too"
+}
+
+test "a refused adoption counts the held entries that differ, and names the first" with scenarios {
+  with_plans(() => {
+    // Salt is the last entry to be written, and the first in name order.
+    expect output("set lean Salt 5 --kg 25") == ""
+    _ = output("adopt lean")
+    command = each("adopt late", "adopt late --dry-run")
+    expect_error(command, 1, holds_message("3 held items", "Salt"))
+    expect output("reset late Salt") == ""
+    expect_error(command, 1, holds_message("2 held items", "lime"))
+
+    // Lime is still held, but adopting it would now change nothing.
+    expect output("set base lime 40 --kg 1000") == ""
+    expect_error(command, 1, holds_message("1 held item", "tyres"))
+    expect output("reset late tyres") == "" and held_items("late") == ["lime"]
+    _ = output(command)
+  })
+}
+
+test "--overwrite adopts held entries too, and they become the receiver's own" with scenarios {
+  with_plans(() => {
+    _ = output("adopt lean")
+    late = output("show late")
+    expect run_command("delete late --overwrite").exit_code == 2
+
+    _ = output("adopt late --overwrite")
+    expect output("show base") == late
+    expect held_items("base").is_empty() and held_items("lean") == ["diesel", "lime", "tyres"]
+  })
+}
+
+test "a store from before there were holds goes through the owner's example" with scenarios {
+  with_empty_machine(() => {
+    for (name, layer) in [
+      (
+        "base",
+        `{"entries":{"diesel":{"carried":{"quantity":900,"unit_kg":180.000}},"lime":{"carried":{"quantity":40,"unit_kg":1000.000}}}}`,
+      ),
+      (
+        "lean",
+        `{"parent":"base","entries":{"lime":"removed","tyres":{"carried":{"quantity":8,"unit_kg":2400.500}}}}`,
+      ),
+      (
+        "late",
+        `{"parent":"base","entries":{"diesel":{"carried":{"quantity":950,"unit_kg":180.000}}}}`,
+      ),
+    ] {
+      write_file("plans/scenarios/{name}.json", "{layer}\n")
+    }
+
+    expect output("adopt lean --brief") == """
+      shield late
+      fold base
+      prune lean
+
+      scenario   kg before    kg after  figures
+      base      202000.000  181204.000  changed
+      late      211000.000  211000.000  unchanged
+      lean      181204.000  181204.000  unchanged
+
+      """
+    expect_error("adopt late --brief", 1, holds_message("2 held items", "lime"))
+    expect output("diff late") == """
+      item           inherited              here
+      diesel  900 x 180.000 kg  950 x 180.000 kg
+      lime                none  40 x 1000.000 kg  held
+      tyres    8 x 2400.500 kg              none  held
+
+      """
+    expect output("adopt late --overwrite --dry-run --brief") == """
+      dry run: nothing is saved
+
+      shield lean
+      fold base
+      prune late
+
+      scenario   kg before    kg after  figures
+      base      181204.000  211000.000  changed
+      late      211000.000  211000.000  unchanged
+      lean      181204.000  181204.000  unchanged
+
+      """
+
+    expect output("reset late lime") == ""
+    expect run_command("load late -", input: "item,quantity,unit_kg\ntyres,removed,\n")
+      == CommandResult {}
+    expect output("adopt late --brief") == """
+      shield lean
+      fold base
+      prune late
+
+      scenario   kg before    kg after  figures
+      base      181204.000  171000.000  changed
+      late      171000.000  171000.000  unchanged
+      lean      181204.000  181204.000  unchanged
+
+      """
+  })
+}
+
 test "a deletion changes no other figures" with scenarios {
   with_plans(() => {
     was = ["base", "late", "leaner"].map(name => output("show {name}"))
@@ -619,6 +723,14 @@ test "whatever fails, an adoption is made whole or not at all" with scenarios {
   with_plans(() => check_all_or_nothing("adopt lean", reads: reads))
 }
 
+// The record doesn't say --overwrite, so whoever finishes the job mustn't ask for it.
+test "whatever fails, an adoption that overwrites is made whole or not at all" with scenarios {
+  with_plans(() => {
+    _ = output("adopt lean")
+    check_all_or_nothing("adopt late --overwrite", reads: reads + ["diff base", "diff lean"])
+  })
+}
+
 test "whatever fails, a deletion is made whole or not at all" with scenarios {
   with_plans(() => {
     expect output("branch leanest --from lean") == ""
@@ -666,13 +778,21 @@ test "every command that follows a recorded job acts as if that had been finishe
     _ = output("--store twin {job} lean")
 
     for reader in ["list", "show base", "diff late", "diff leaner"] { expect_as_on_twin(reader) }
-    for next in ["adopt late", "adopt lean", "adopt leaner", "delete late", "delete lean"] {
+    for next in [
+      "adopt late",
+      "adopt late --overwrite",
+      "adopt lean",
+      "adopt leaner",
+      "delete late",
+      "delete lean",
+    ] {
       expect_as_on_twin("{next} --dry-run")
     }
 
     expect_as_on_twin(
       each(
         "adopt late",
+        "adopt late --overwrite",
         "adopt lean",
         "adopt leaner",
         "delete late",
@@ -821,6 +941,7 @@ test "readers don't wait for each other" with scenarios {
 table Concurrent | arguments: Str {
   adopt_lean     | "adopt lean"
   adopt_late     | "adopt late"
+  overwrite      | "adopt late --overwrite"
   delete         | "delete lean"
   set            | "set base lime 41"
   branch         | "branch next --from lean"
@@ -861,7 +982,7 @@ test "every command agrees with a plain model" (requests: Requests) with scenari
       next = plain.after(request)
       expect ran.exit_code == if next is none { 1 } else { 0 }
       if next is some(changed) {
-        if request is :adopt(_) | :delete(_) {
+        if request is :adopt(_, _) | :delete(_) {
           (_, report) = ran.stdout.cut_text("\n\n")
           expect single_spaced(report else "") == plain.report(changed)
         }
@@ -892,8 +1013,10 @@ test "an adoption changes a figure only to one that a planner chose" (requests: 
   with_empty_machine(() => {
     expect output("init") == ""
     var parents = Map<Scenario, Scenario>(), chosen = Set<(Scenario, Good, Text)>()
-    for request in opening + requests + Scenario.all.map(name => Request.adopt(name)) {
-      receiver = if request is :adopt(name) { parents.get(name) } else { none }
+    for request in opening
+        + requests
+        + Scenario.all.map(name => Request.adopt(name, overwrite: false)) {
+      receiver = if request is :adopt(name, _) { parents.get(name) } else { none }
       was = if receiver is some(name) { Good.all.map(good => shown(name, good)) } else { [] }
       if run_command(request.arguments(), input: request.input()).exit_code != 0 { continue }
 
@@ -903,11 +1026,11 @@ test "an adoption changes a figure only to one that a planner chose" (requests: 
           _ = chosen.add((name, good, shown(name, good)))
         :load(name, rows) => for row in rows { chosen.add((name, row.good, shown(name, row.good))) }
         :reset(name, good) => chosen.retain(choice => (choice.0, choice.1) != (name, good))
-        :adopt(name) => {
+        :adopt(name, overwrite) => {
           for at, good in Good.all {
             now = shown(parents[name], good)
             if now == was[at] { continue }
-            expect chosen.has((name, good, now))
+            expect overwrite or chosen.has((name, good, now))
             chosen.add((parents[name], good, now))
           }
 

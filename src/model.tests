@@ -23,7 +23,7 @@ pub type Request =
   | remove(Scenario, Good)
   | reset(Scenario, Good)
   | load(Scenario, Rows)
-  | adopt(Scenario)
+  | adopt(Scenario, overwrite: Bool)
   | delete(Scenario)
 
 pub fn Request.arguments(self) -> Text {
@@ -35,7 +35,8 @@ pub fn Request.arguments(self) -> Text {
     :remove(name, good) => "remove {name.name} {good.name}"
     :reset(name, good) => "reset {name.name} {good.name}"
     :load(name, _) => "load {name.name} -"
-    :adopt(name) => "adopt {name.name}"
+    :adopt(name, false) => "adopt {name.name}"
+    :adopt(name, true) => "adopt {name.name} --overwrite"
     :delete(name) => "delete {name.name}"
   }
 }
@@ -129,8 +130,16 @@ pub fn Model.after(self, request: Request) -> Model? {
         }
       }
     }
-    :adopt(name) => {
+    :adopt(name, overwrite) => {
       parent = try @sheets.get(name)?.parent
+      for good in Good.all {
+        if @is_held(name, good)
+            and @figures(name, good) != @figures(parent, good)
+            and not overwrite {
+          return none
+        }
+      }
+
       next.copy_cargo(parent, self, name, good => {
         @is_held(parent, good) and @figures(parent, good) == @figures(name, good)
       })

@@ -71,7 +71,7 @@ pub fn change_layer<E>(folder: Path, name: Name, change: fn(edit Tree) fails E) 
 }
 
 // Adopts or deletes a scenario.
-pub fn carry_out(folder: Path, job: Job) -> Outcome {
+pub fn carry_out(folder: Path, job: Job, may_overwrite: Bool) -> Outcome {
   // One job's record never replaces that of another, which would then never be finished.
   claim before record(_, _) { is_nothing_pending() }
 
@@ -80,7 +80,7 @@ pub fn carry_out(folder: Path, job: Job) -> Outcome {
 
   _lock = lock(folder, shared: false)
   before = recover(folder)
-  job.check(before)
+  job.check_new(before, may_overwrite)
   check_fits(folder, before, job, json.max_size)
   check_may_save(folder, before, job)
 
@@ -91,11 +91,12 @@ pub fn carry_out(folder: Path, job: Job) -> Outcome {
 }
 
 // Works out what `carry_out` would do, and writes nothing.
-pub fn preview(folder: Path, job: Job) -> Outcome {
+pub fn preview(folder: Path, job: Job, may_overwrite: Bool) -> Outcome {
   // It sees the store only as every other reader does.
   claim never uses files except [read]
 
   before = read(folder)
+  job.check_new(before, may_overwrite)
   check_fits(folder, before, job, json.max_size)
   job.rehearse(before)
 }

@@ -56,6 +56,7 @@ pub type Refusal =
   | undeletable(Name)
   | no_item(Name, Item)
   | no_weight(Name, Item)
+  | holds(Name, count: Int, first: Item)
 
 pub Refusal is Shown {
   fn text(self) -> Text {
@@ -67,6 +68,11 @@ pub Refusal is Shown {
       :undeletable(name) => "{name} is the bottom layer, so it can't be deleted"
       :no_item(name, item) => "{name} has no {item}"
       :no_weight(name, item) => "{item} is new to {name}, so it needs a unit weight"
+      :holds(name, count, first) => {
+        items = if count == 1 { "1 held item" } else { "{count} held items" }
+        "{name} has {items} that would undo an earlier adoption, starting with {first}. "
+          + "Use `reset` to follow the parent, or --overwrite to adopt the held figures too"
+      }
     }
   }
 }

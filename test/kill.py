@@ -71,8 +71,8 @@ def fresh_copy(name, source="start"):
 
 def observe(store):
     """Returns what readers see, and what each kind of later change prints and leaves."""
-    seen = [run(store, "list"), run(store, "adopt side --dry-run")]
-    for command in ["set base diesel 1", "adopt side", "delete plain"]:
+    seen = [run(store, "list"), run(store, "adopt side --overwrite --dry-run")]
+    for command in ["set base diesel 1", "adopt side --overwrite", "delete plain"]:
         later = fresh_copy("later", store)
         seen += [run(later, command), layers(later)]
         assert not os.path.exists(f"{later}/pending.json")
@@ -116,6 +116,6 @@ before = figures("start")
 assert "held" in layers("start")["mid"]["entries"]["salt"]
 
 kill_everywhere("adopt lean", {**before, "mid": before["lean"]})
-kill_everywhere("adopt mid", {**before, "base": before["mid"]})
+kill_everywhere("adopt mid --overwrite", {**before, "base": before["mid"]})
 kill_everywhere("delete mid", without(before, "mid"))
 kill_everywhere("remove side salt", {**before, "side": without(before["side"], "salt")})
