@@ -1,0 +1,83 @@
+#!/usr/bin/env python3
+"""Runs jobs in a store that's shared through a group, in folders that are sticky.
+
+The simulated disk ignores that bit, so this needs the real one. It runs as root, to give files
+away, and starts the program without root's capabilities, so that it's treated like any other user.
+"""
+import ctypes
+import os
+import pathlib
+import shutil
+import subprocess
+import sys
+
+PROGRAM = os.environ["PROGRAM"]
+ME, COLLEAGUE, ADMIN = os.geteuid(), 60001, 60002
+PR_CAPBSET_DROP = 24
+SETUP = """\
+init
+set base diesel 900 --kg 180
+set base lime 40 --kg 1000
+branch late
+set late diesel 950
+branch lean
+remove lean lime
+branch leaner --from lean
+"""
+
+
+def drop_capabilities():
+    for capability in range(int(pathlib.Path("/proc/sys/kernel/cap_last_cap").read_text()) + 1):
+        if ctypes.CDLL(None).prctl(PR_CAPBSET_DROP, capability, 0, 0, 0):
+            raise PermissionError()
+
+
+def run(store, command, is_privileged=False):
+    ran = subprocess.run(
+        [PROGRAM, "--store", store, *command.split()],
+        capture_output=True,
+        text=True,
+        preexec_fn=None if is_privileged else drop_capabilities,
+    )
+    return ran.returncode, ran.stdout, ran.stderr
+
+
+def files(store):
+    paths = (path for path in pathlib.Path(store).rglob("*") if path.is_file())
+    return {str(path.relative_to(store)): path.read_text() for path in paths}
+
+
+def fresh_copy(name):
+    shutil.rmtree(name, ignore_errors=True)
+    return shutil.copytree("start", name)
+
+
+def shared_store(theirs, mode=0o3775, owner=ADMIN):
+    store = fresh_copy("shared")
+    for file in pathlib.Path(store, "scenarios").iterdir():
+        file.chmod(0o664)
+        os.chown(file, COLLEAGUE if file.stem in theirs else ME, os.getegid())
+    for folder in [store, f"{store}/scenarios"]:
+        os.chown(folder, owner, os.getegid())
+        os.chmod(folder, mode)
+    return store
+
+
+try:
+    os.mkdir("given")
+    os.chown("given", COLLEAGUE, -1)
+    subprocess.run(["true"], preexec_fn=drop_capabilities)
+except (OSError, subprocess.SubprocessError):
+    pathlib.Path(os.environ["SKIP_FILE"]).write_text("this needs root, to give files away")
+    sys.exit(0)
+
+for line in SETUP.splitlines():
+    assert run("start", line) == (0, "", "")
+before = files("start")
+
+for job in ["adopt lean", "delete late"]:
+    store = shared_store(theirs=["late"])
+    ran = run(store, job)
+    assert ran == (3, "", "sealift: shared/scenarios/late.json: access is denied\n"), (job, ran)
+    assert files(store) == before, job
+    assert run(store, "set lean diesel 1") == (0, "", ""), job
