@@ -5,6 +5,7 @@ The simulated disk ignores that bit, so this needs the real one. It runs as root
 away, and starts the program without root's capabilities, so that it's treated like any other user.
 """
 import ctypes
+import itertools
 import os
 import pathlib
 import shutil
@@ -81,3 +82,29 @@ for job in ["adopt lean", "delete late"]:
     assert ran == (3, "", "sealift: shared/scenarios/late.json: access is denied\n"), (job, ran)
     assert files(store) == before, job
     assert run(store, "set lean diesel 1") == (0, "", ""), job
+
+# Whoever owns what, a job is refused whole just when it needs a file that I may not take away.
+LAYERS = ["base", "late", "lean", "leaner"]
+SHARINGS = [  # the folders' mode and owner, whether I'm privileged, and whether I may take theirs
+    (0o3775, ADMIN, False, False),
+    (0o3775, COLLEAGUE, False, False),
+    (0o3775, ME, False, True),
+    (0o3775, ADMIN, True, True),
+    (0o2775, ADMIN, False, True),
+]
+SUBSETS = [subset for size in range(5) for subset in itertools.combinations(LAYERS, size)]
+
+for job in (f"{verb} {name}" for verb in ["adopt", "delete"] for name in LAYERS):
+    unhindered = run(fresh_copy("twin"), job)
+    after = files("twin")
+    needed = {pathlib.Path(file).stem for file in before if after.get(file) != before[file]}
+
+    for theirs, (mode, owner, is_privileged, may_take) in itertools.product(SUBSETS, SHARINGS):
+        store = shared_store(theirs, mode, owner)
+        ran = run(store, job, is_privileged)
+        case = (job, theirs, oct(mode), owner, is_privileged, ran)
+        if may_take or needed.isdisjoint(theirs):
+            assert ran == unhindered and files(store) == after, case
+        else:
+            assert ran[:2] == (3, "") and ran[2].endswith("access is denied\n"), case
+            assert files(store) == before, case
