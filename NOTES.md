@@ -16,6 +16,7 @@
 6. The report's quantities and total weights are exact.
 7. A kill at any point leaves the same entries held, once the job is finished, as an unbroken run
    would.
+8. A refused adoption, deletion or sheet changes nothing, and keeps nobody from working.
 
 ## Other rules
 - An entry that an adoption writes as a shield is *held*, removals included. Every other entry is a
@@ -46,7 +47,8 @@
   stops every change until the cause is mended.
 - If any layer is damaged or has lost its parent, every command refuses the store. `init` refuses a
   folder that has a pending.json and no scenarios.
-- An adoption or a deletion that may not save one of its files, such as a write-protected layer or a
-  link, changes nothing and exits with 3. A dry run doesn't check that, so any reader may make one.
+- An adoption or a deletion that may not save one of its files, such as a write-protected layer, a
+  link, or a colleague's file in a sticky folder, changes nothing and exits with 3. A dry run doesn't
+  check that, so any reader may make one.
 - A layer's file has to be under 1 GiB, which is as much as the JSON reader takes. An edit, adoption
   or deletion that would write a larger one changes nothing, and exits with 3, as does its dry run.

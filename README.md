@@ -68,6 +68,11 @@ changes the store finishes it. If that fails, as on a full disk, mend the cause 
 names, and try again. **Never delete pending.json:** that would take back a job that readers have
 seen as done.
 
+Users can share a store through a group. If its folders are sticky, each may only replace or remove
+their own files, so a job that needs a colleague's layer is refused. A job that's cut off there has
+to be finished by whoever began it, or by the folders' owner, with any command that changes the
+store.
+
 Keep the store on a disk with a journal, and use it from one machine. On FAT, a power cut during a
 rename can lose the file, and on NFS or SMB the locks may not reach other machines.
 
@@ -114,6 +119,7 @@ About the store, where the proofs stop at the calls that read and write files:
   layer down.
 - That a job which may not write one of its files is refused whole, and that on a disk that ignores
   case, a new scenario never takes another's file. Both are tried on a simulated disk.
+  test/sticky.py tries sticky folders on the real one. It needs root, and skips itself otherwise.
 - That commands which run at once act as if they took turns, and that readers can't keep a writer
   out.
 - The command line, sheets, the files' format, and all that's printed, including a report's

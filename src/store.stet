@@ -8,6 +8,7 @@
 import file_changes
 import io
 import json
+import unix { FileControl }
 import ./fold { Job, Outcome, Step }
 import ./tree { Layer, Name, Refusal, Tree, base }
 
@@ -116,20 +117,34 @@ fn check_fits(folder: Path, tree: Tree, job: Job, max_bytes: Int) {
 }
 
 // Fails if the system won't let the job save one of its files, as when that's write-protected. It
-// begins each save and then drops it, so it meets the same rules that the real one will.
+// begins each save and then drops it, and asks about the rename or removal that would end the step.
+// So it meets the same rules that the real one will.
 fn check_may_save(folder: Path, tree: Tree, job: Job) {
   claim never uses file_changes.PendingFile.commit
 
   scenarios = io.Folder.open_to_edit("{folder}/scenarios")
   var rehearsal = copy tree
   job.run(edit rehearsal, (_, step) => {
-    // Removing a file only takes leave to change its folder.
+    file = "{step.name}{extension}"
+    check_may_unlink(scenarios, file)
+
+    // A file that's write-protected may still be removed.
     options = file_changes.SaveOptions {
       overwrite: if step.action is :erase { :anything } else { :writable },
     }
 
-    file_changes.with_uncommitted_file_in(scenarios, "{step.name}{extension}", options, _ => {})
+    file_changes.with_uncommitted_file_in(scenarios, file, options, _ => {})
   })
+}
+
+// Fails if the system won't let this user remove or replace a file, as when it's a colleague's and
+// the folder is sticky. Linux's rmdir makes just those checks before it notices that it was given a
+// file, so this leaves the file alone, and needs no copy of the rules on owners and privileges.
+fn check_may_unlink(folder: io.Folder, file: Str) {
+  match FileControl.remove_folder_in(folder.handle, file) {
+    :failed(:not_folder) | :done => {}
+    :failed(reason) => fail folder.error(file, reason)
+  }
 }
 
 // No file that mentions just this layer's items is larger, whatever its parent and figures are.
