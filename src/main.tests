@@ -245,6 +245,19 @@ test "one bad row refuses the whole sheet" with scenarios {
   })
 }
 
+test "a misspelt removal refuses the whole sheet" with scenarios {
+  with_plans(() => {
+    was = saved_files("plans")
+    expect run_command("load late -", input: "item,quantity,unit_kg\ndiesel,1,\nlmie,removed,\n")
+      == CommandResult {
+        exit_code: 1,
+        stderr: "sealift: there's no lmie to remove in late or its parent, on line 3\n",
+      }
+
+    expect saved_files("plans") == was
+  })
+}
+
 test "a store is made once, where it's asked for" with scenarios {
   with_empty_machine(() => {
     expect output("--store 2027 init") == ""
