@@ -14,6 +14,9 @@ import ./tree { Name, Refusal, base }
 claim never uses io.save except [store.save_layer, store.record]
 claim never uses io.save_new except [store.save_new_layer]
 
+// An entry is only ever changed by one of the proved edits, each of which says when it's refused.
+claim never uses tree.Tree.put except [edits.set, edits.remove, edits.reset]
+
 // Keeps versions of a sea shipment, each as differences from another, and folds one into its
 // parent.
 data Options {

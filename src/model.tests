@@ -126,7 +126,11 @@ pub fn Model.after(self, request: Request) -> Model? {
       for row in rows {
         match row.count {
           some(count) => if not next.set(name, row.good, count, row.packing) { return none }
-          none => next.write(name, row.good, :absent)
+          none => {
+            shippers: List<Scenario?> = [name, @sheets[name].parent]
+            if shippers.all(shipper => @figures(shipper, row.good) is :absent) { return none }
+            next.write(name, row.good, :absent)
+          }
         }
       }
     }
