@@ -1,8 +1,7 @@
 # Notes
 
 ## Open questions
-- **Should a sheet refuse to remove an item that isn't there?** `remove` does, but a sheet doesn't,
-  so that it can be loaded twice. So a misspelt removal is accepted, and the item still ships.
+None.
 
 ## Rules that must always hold
 1. Adopting or deleting a scenario never changes my other scenarios' items or quantities, at any

@@ -46,7 +46,9 @@ as long as a held entry differs from what late inherits. For each such item, eit
     sealift reset late lime    # drops one of those, so that the item follows the parent again
 
 In a sheet for `load`, a quantity may be the word `removed`, and an empty unit_kg keeps the item's
-weight.
+weight. A `removed` row refuses the whole sheet unless the scenario or its parent ships that item.
+So a sheet that removes an inherited item can be loaded twice. One that removes an item from base
+can't, and nor can one that removes an item which only that scenario had.
 
 | Exit code | Meaning |
 |-|-|

@@ -49,6 +49,23 @@ pub fn remove(edit tree: Tree, name: Name, item: Item) {
   tree.put(name, item, :removed)
 }
 
+// Like `remove`, but it also accepts an item that only the parent still ships, so that a sheet's
+// removal can be loaded again.
+pub fn exclude(edit tree: Tree, name: Name, item: Item) {
+  claim succeeds
+    == ((old tree).resolved(name, item) is :carried(_)
+      or ((old tree).layers.get(name)?.parent is some(parent)
+        and (old tree).resolved(parent, item) is :carried(_)))
+  claim if succeeds { tree.is_edit(old tree, name, item, :removed) }
+
+  tree.check_has(name)
+  if tree.find(name, item) is :removed and tree.find(tree.layers[name].parent, item) is :removed {
+    fail Refusal.nothing_to_remove(name, item)
+  }
+
+  tree.put(name, item, :removed)
+}
+
 // Drops what a layer says about an item, so that the item follows the parent again.
 pub fn reset(edit tree: Tree, name: Name, item: Item) {
   claim succeeds

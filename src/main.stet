@@ -15,7 +15,7 @@ claim never uses io.save except [store.save_layer, store.record]
 claim never uses io.save_new except [store.save_new_layer]
 
 // An entry is only ever changed by one of the proved edits, each of which says when it's refused.
-claim never uses tree.Tree.put except [edits.set, edits.remove, edits.reset]
+claim never uses tree.Tree.put except [edits.set, edits.remove, edits.exclude, edits.reset]
 
 // Keeps versions of a sea shipment, each as differences from another, and folds one into its
 // parent.
@@ -72,6 +72,7 @@ fn run(folder: Path, command: Command) {
   }
 
   claim before edits.remove(_, name, item) { command == :remove(name, item) }
+  claim before edits.exclude(_, name, _) { command is :load(asked, _) and name == asked }
   claim before edits.reset(_, name, item) { command == :reset(name, item) }
 
   // A dry run never starts a real job, and only --overwrite gives leave to overwrite.

@@ -258,6 +258,24 @@ test "a misspelt removal refuses the whole sheet" with scenarios {
   })
 }
 
+test "a sheet may remove an item just when the scenario or its parent ships it" with scenarios {
+  with_plans(() => {
+    (scenario, item, exit_codes) = each(
+      ("late", "lime", [0, 0]),   // inherited
+      ("lean", "lime", [0, 0]),   // removed already
+      ("lean", "tyres", [0, 1]),  // only its own
+      ("base", "lime", [0, 1]),
+      ("leaner", "lime", [1, 1]),  // only further down
+      ("late", "tyres", [1, 1]),   // only in a sibling
+    )
+    write_file("out.csv", "item,quantity,unit_kg\n{item},removed,\n")
+    for exit_code in exit_codes {
+      expect run_command("load {scenario} out.csv").exit_code == exit_code
+      expect not output("show {scenario}").contains(item)
+    }
+  })
+}
+
 test "a store is made once, where it's asked for" with scenarios {
   with_empty_machine(() => {
     expect output("--store 2027 init") == ""
@@ -540,6 +558,9 @@ test "a store from before there were holds goes through the owner's example" wit
 
       """
 
+    misspelt =
+      run_command("load late -", input: "item,quantity,unit_kg\ntyres,removed,\nlmie,removed,\n")
+    expect (misspelt.exit_code, misspelt.stdout) == (1, "") and misspelt.stderr.contains("lmie")
     expect output("reset late lime") == ""
     expect run_command("load late -", input: "item,quantity,unit_kg\ntyres,removed,\n")
       == CommandResult {}

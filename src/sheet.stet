@@ -29,7 +29,10 @@ pub fn apply(edit tree: Tree, name: Name, text: Str) {
     seen.add(row.item)
 
     if row.quantity == "removed" {
-      tree.put(name, row.item, :removed)
+      edits.exclude(edit tree, name, row.item) catch refusal {
+        fail at_line(reader.line, refusal.text())
+      }
+
       continue
     }
 

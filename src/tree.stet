@@ -55,6 +55,7 @@ pub type Refusal =
   | no_parent(Name)
   | undeletable(Name)
   | no_item(Name, Item)
+  | nothing_to_remove(Name, Item)
   | no_weight(Name, Item)
   | holds(Name, count: Int, first: Item)
 
@@ -67,6 +68,7 @@ pub Refusal is Shown {
       :no_parent(name) => "{name} has no parent"
       :undeletable(name) => "{name} is the bottom layer, so it can't be deleted"
       :no_item(name, item) => "{name} has no {item}"
+      :nothing_to_remove(name, item) => "there's no {item} to remove in {name} or its parent"
       :no_weight(name, item) => "{item} is new to {name}, so it needs a unit weight"
       :holds(name, count, first) => {
         items = if count == 1 { "1 held item" } else { "{count} held items" }
