@@ -40,6 +40,23 @@ pub fn Job.check(self, tree: Tree) {
 // Fails if the job can't be done, or would undo an earlier adoption without leave to overwrite it.
 // This is only for a new job: one that's been recorded is finished whatever is held.
 pub fn Job.check_new(self, tree: Tree, may_overwrite: Bool) {
+  // It's refused just when it has no parent, or would adopt a held entry that differs from that.
+  claim match self {
+    :adopt(name) | :delete(name) => succeeds
+      == (tree.layers.get(name) is some(layer)
+        and layer.parent is some(parent)
+        and (self is :delete(_) or may_overwrite or every item, entry in layer.entries {
+          not entry.is_held or entry.figures == tree.resolved(parent, item)
+        }))
+  }
+
+  // So the receiver has nothing to take from the adopted scenario but a planner's own entries.
+  claim if succeeds and self is :adopt(chosen) and not may_overwrite {
+    tree.layers.get(chosen)?.parent is some(receiver) and every item: Item {
+      tree.resolved(chosen, item) == tree.resolved(receiver, item) or tree.is_own(chosen, item)
+    }
+  }
+
   @check(tree)
   :adopt(chosen) = self else return
   if may_overwrite { return }
@@ -357,6 +374,14 @@ fn shielded(tree: Tree, sibling: Name, chosen: Name) -> Layer {
 // that only repeats the parent is left out, so that it can't end a hold there.
 fn changes(tree: Tree, chosen: Name) -> Layer {
   require tree.has(chosen)
+  claim every item: Item {
+    result.entries.get(item)
+      == if tree.resolved(chosen, item) == tree.beneath(tree.layers[chosen].parent, item) {
+        none
+      } else {
+        some(Entry.own(tree.resolved(chosen, item)))
+      }
+  }
 
   var layer = pruned(tree, tree.layers[chosen])
   for _, edit entry in layer.entries { entry.is_held = false }
@@ -382,6 +407,7 @@ fn pruned(tree: Tree, layer: Layer) -> Layer {
   claim result.parent == layer.parent
   claim every item: Item { tree.through(result, item) == tree.through(layer, item) }
   claim tree.repeats_nothing(result)
+  claim every item, entry in result.entries { layer.entries.get(item) == entry }
 
   entries = layer.entries.filter((item, entry) => entry.figures != tree.find(layer.parent, item))
   Layer { parent: layer.parent, entries }

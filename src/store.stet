@@ -76,6 +76,11 @@ pub fn carry_out(folder: Path, job: Job, may_overwrite: Bool) -> Outcome {
   // One job's record never replaces that of another, which would then never be finished.
   claim before record(_, _) { is_nothing_pending() }
 
+  // It's checked against the store as the last job left it, and with no more leave than was given.
+  claim before record(_, recorded) {
+    last recover returned found and Job.check_new(recorded, found, may_overwrite) returned _
+  }
+
   // A job isn't recorded if it's too large ever to be finished, or may not save one of its files.
   claim before record(_, _) { check_fits returned _ and check_may_save returned _ }
 

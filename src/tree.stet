@@ -111,7 +111,16 @@ pub spec fn Tree.through(self, layer: Layer, item: Item) -> Figures {
   layer.entries.get(item)?.figures else @beneath(layer.parent, item)
 }
 
-// Whether every child of `name` has its own entry for the item, so that none inherits it.
+// Whether the scenario's layer has a planner's own entry for the item.
+pub spec fn Tree.is_own(self, name: Name, item: Item) -> Bool {
+  @layers.get(name) is some(layer) and layer.is_own(item)
+}
+
+pub spec fn Layer.is_own(self, item: Item) -> Bool {
+  @entries.get(item) is some(entry) and not entry.is_held
+}
+
+// Whether every child of `name` has an entry for the item, so that none inherits it.
 pub spec fn Tree.is_covered(self, name: Name, item: Item) -> Bool {
   every _, layer in @layers {
     if layer.parent == name { layer.entries.has(item) }
@@ -166,7 +175,7 @@ pub spec fn Tree.is_edit(self, was: Tree, name: Name, item: Item, figures: Figur
     and layer.parent == earlier.parent
     and @resolved(name, item) == figures
     and layer.entries.has(item) == (figures != was.beneath(layer.parent, item))
-    and layer.entries.get(item)?.is_held != true
+    and layer.entries.has(item) == layer.is_own(item)
     and every other: Item {
       other == item or layer.entries.get(other) == earlier.entries.get(other)
     }
