@@ -75,6 +75,9 @@ their own files, so a job that needs a colleague's layer is refused. A job that'
 to be finished by whoever began it, or by the folders' owner, with any command that changes the
 store.
 
+A store from before there were held entries opens as it is, with every entry a planner's own, even
+an old shield. Once it has a held entry, the older program can't read it.
+
 Keep the store on a disk with a journal, and use it from one machine. On FAT, a power cut during a
 rename can lose the file, and on NFS or SMB the locks may not reach other machines.
 
@@ -92,11 +95,16 @@ About a job's steps, taken together:
 - A finished adoption leaves the receiver with the adopted figures, and no redundant entry in the
   receiver or its children.
 - A finished deletion leaves the scenario gone, and no redundant entry in its former children.
+- Each entry that a finished job leaves is held or own as it was before, with three exceptions. A
+  new shield is held. An entry for an item that an adoption changed in the receiver is its own. One
+  that a deletion hands to a child is just as the deleted layer had it.
 
 About edits and figures, in memory:
-- `set`, `remove` and `reset` change only that item's entry in that layer, and keep an entry only if
-  it differs from the parent. `branch` only adds an empty layer. Each is refused in just the cases
-  that its claim in src/edits.stet lists.
+- `set`, `remove`, `reset` and a sheet's removal change only that item's entry in that layer. They
+  keep an entry only if it differs from the parent, and never leave it held. `branch` only adds an
+  empty layer. Each is refused in just the cases that its claim in src/edits.stet lists.
+- Without `--overwrite`, the check before an adoption passes just when the scenario has a parent,
+  and no held entry that differs from it. Each figure in which they differ is then an own entry.
 - `set` gives the item the quantity and unit weight that were asked for. With no weight, it keeps
   the one that the item has in that scenario.
 - Resolving a scenario takes each item from the nearest layer that mentions it.
@@ -105,6 +113,8 @@ About edits and figures, in memory:
 About the store, where the proofs stop at the calls that read and write files:
 - A job is recorded only after the command has looked for an earlier record, and run any job that it
   found there to its end, unless that's a deletion whose scenario has already gone.
+- An adoption is recorded only after it has passed the check of held entries, with `--overwrite` only
+  if the command line had it. That a dry run makes the same check is only tested.
 - No layer is saved that's over the JSON reader's limit. Its size is checked on every save.
 - If a store is accepted, its tree has a scenario for each layer that was listed, and building the
   tree changes no layer. Listing and decoding the files is only tested.
@@ -114,9 +124,11 @@ About the store, where the proofs stop at the calls that read and write files:
 
 ## What's only tested
 - That every step is saved, whole and in order, and that an interrupted job ends as an unbroken
-  one would, whichever command comes next. Simulations try kills, power cuts and disk failures, and
-  test/kill.py kills the real program at each write, sync, rename and removal. It needs strace, and
-  skips itself without it.
+  one would, with the same entries held, whichever command comes next. Simulations try kills, power
+  cuts and disk failures, and test/kill.py kills the real program at each write, sync, rename and
+  removal. It needs strace, and skips itself without it.
+- That over any run of commands, an adoption without `--overwrite` only changes a figure to one that
+  a planner chose.
 - That an adoption changes no scenario's parent, and that a deletion moves its children just one
   layer down.
 - That a job which may not write one of its files is refused whole, and that on a disk that ignores

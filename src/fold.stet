@@ -120,6 +120,14 @@ pub fn Job.run<E>(self, edit tree: Tree, save: fn(Tree, Step) fails E) {
     }
   }
 
+  // It never passes a shield off as a planner's choice, or the reverse.
+  claim if succeeds {
+    match self {
+      :adopt(chosen) => has_adoption_marks(tree, old tree, chosen)
+      :delete(doomed) => has_deletion_marks(tree, old tree, doomed)
+    }
+  }
+
   // It leaves no redundant entry in the receiver or its children, or in a child that it moves.
   claim if succeeds {
     match self {
@@ -165,6 +173,8 @@ fn adopt<E>(edit tree: Tree, chosen: Name, save: fn(Tree, Step) fails E) {
       and has_pruned_children(tree, old tree, receiver)
   }
 
+  claim if succeeds { has_adoption_marks(tree, old tree, chosen) }
+
   receiver = copy tree.parent(chosen)
   shield_children(edit tree, receiver, chosen, save)
 
@@ -179,6 +189,7 @@ fn adopt<E>(edit tree: Tree, chosen: Name, save: fn(Tree, Step) fails E) {
   prove tree.keeps_others(old tree, receiver) and tree.matches(receiver, old tree, chosen)
   prove tree.is_pruned(receiver)
   prove has_same_parents(tree, old tree)
+  prove has_adoption_marks(tree, old tree, chosen)
 
   prune_children(edit tree, receiver, save)
 }
@@ -187,6 +198,8 @@ fn shield_children<E>(edit tree: Tree, receiver: Name, chosen: Name, save: fn(Tr
   require tree.layers.get(chosen)?.parent == receiver
   claim before hand_over(stage, _, _) { stage.keeps_all(old tree) }
   claim tree.keeps_all(old tree) and has_same_parents(tree, old tree)
+  claim only_adds_holds(tree, old tree)
+  claim identical(tree.layers.get(receiver), (old tree).layers.get(receiver))
   claim fails == (hand_over failed _)
   claim before hand_over(stage, step, _) { follows_last_stage(stage, step.name, old tree) }
   claim if succeeds { is_last_stage(tree, old tree) }
@@ -199,6 +212,8 @@ fn shield_children<E>(edit tree: Tree, receiver: Name, chosen: Name, save: fn(Tr
   children = tree.children(receiver)
   for done, name in children {
     invariant tree.keeps_all(old tree) and has_same_parents(tree, old tree)
+    invariant only_adds_holds(tree, old tree)
+    invariant identical(tree.layers.get(receiver), (old tree).layers.get(receiver))
     invariant is_last_stage(tree, old tree)
     invariant every i in 0..done {
       tree.layers.get(children[i]) is some(layer) and is_shielded(layer, old tree, receiver, chosen)
@@ -207,11 +222,16 @@ fn shield_children<E>(edit tree: Tree, receiver: Name, chosen: Name, save: fn(Tr
     prove tree.has(name) and tree.has(chosen)
     rewrite(edit tree, Step { action: :shield, name }, shielded(tree, name, chosen), save)
   }
+
+  prove every name, layer in tree.layers {
+    if layer.parent == receiver { children.has(name) }
+  }
 }
 
 fn prune_children<E>(edit tree: Tree, parent: Name, save: fn(Tree, Step) fails E) {
   claim before hand_over(stage, _, _) { stage.keeps_all(old tree) }
   claim tree.keeps_all(old tree)
+  claim only_drops_entries(tree, old tree)
   claim fails == (hand_over failed _)
   claim before hand_over(stage, step, _) { follows_last_stage(stage, step.name, old tree) }
   claim if succeeds { is_last_stage(tree, old tree) }
@@ -221,6 +241,7 @@ fn prune_children<E>(edit tree: Tree, parent: Name, save: fn(Tree, Step) fails E
   children = tree.children(parent)
   for done, name in children {
     invariant tree.keeps_all(old tree)
+    invariant only_drops_entries(tree, old tree)
     invariant identical(tree.layers.get(parent), (old tree).layers.get(parent))
     invariant every i in 0..done { tree.is_pruned(children[i]) }
     invariant is_last_stage(tree, old tree)
@@ -251,6 +272,7 @@ fn delete<E>(edit tree: Tree, doomed: Name, save: fn(Tree, Step) fails E) {
   claim if succeeds { is_last_stage(tree, old tree) }
   claim if succeeds { tree.keeps_others(old tree, doomed) and not tree.has(doomed) }
   claim if succeeds { has_pruned_children(tree, old tree, doomed) }
+  claim if succeeds { has_deletion_marks(tree, old tree, doomed) }
 
   children = tree.children(doomed)
 
@@ -263,13 +285,29 @@ fn delete<E>(edit tree: Tree, doomed: Name, save: fn(Tree, Step) fails E) {
       (tree.layers.get(child)?.parent == doomed) == children[done..].has(child)
     }
 
+    invariant has_deletion_marks(tree, old tree, doomed)
+    invariant every other: Name {
+      if other == doomed or tree.layers.get(other)?.parent == doomed {
+        identical(tree.layers.get(other), (old tree).layers.get(other))
+      }
+    }
+
     rebased = pruned(tree, merged(tree.layers[doomed], tree.layers[name]))
 
     // The child's figures don't change, so nothing on top of it needs a shield.
     prove every item: Item { tree.through(rebased, item) == tree.resolved(name, item) }
+    prove tree.layers.get(name)?.parent == doomed
+    prove every item, entry in rebased.entries {
+      entry == ((old tree).entry(name, item) else (old tree).entry(doomed, item))
+    }
+
     spec was = tree
+    spec rebased_entries = rebased.entries
     rewrite(edit tree, Step { action: :rebase, name }, rebased, save)
     prove tree.keeps_all(was)
+    prove tree.differs_only_in(was, name)
+    prove every item: Item { tree.entry(name, item) == rebased_entries.get(item) }
+    prove has_deletion_marks(tree, old tree, doomed)
     prove tree.is_pruned(name)
     prove every i in 0..done { tree.is_pruned(children[i]) } by {
       stays_pruned(was, tree, name, children[i])
@@ -278,6 +316,8 @@ fn delete<E>(edit tree: Tree, doomed: Name, save: fn(Tree, Step) fails E) {
 
   spec rebased_all = tree
   tree.erase(doomed)
+  prove only_drops_entries(tree, rebased_all)
+  prove has_deletion_marks(tree, old tree, doomed)
   prove every name in children { tree.is_pruned(name) } by {
     stays_pruned(rebased_all, tree, doomed, name)
   }
@@ -332,6 +372,50 @@ proof fn stays_pruned(was: Tree, now: Tree, changed: Name, name: Name) {
   claim now.is_pruned(name)
 }
 
+// Whether each entry that isn't as it was is either the receiver's own, for an item that adopting
+// `chosen` changes, or another scenario's new shield, which is held.
+spec fn has_adoption_marks(tree: Tree, was: Tree, chosen: Name) -> Bool {
+  every name: Name {
+    every item: Item {
+      if tree.entry(name, item) is some(entry) and was.entry(name, item) != entry {
+        if was.layers.get(chosen)?.parent == name {
+          not entry.is_held and was.resolved(chosen, item) != was.resolved(name, item)
+        } else {
+          entry.is_held and was.entry(name, item) is none
+        }
+      }
+    }
+  }
+}
+
+// Whether each entry that isn't as it was is new to its layer, and is just as `doomed` had it.
+spec fn has_deletion_marks(tree: Tree, was: Tree, doomed: Name) -> Bool {
+  every name: Name {
+    every item: Item {
+      if tree.entry(name, item) is some(entry) {
+        entry == (was.entry(name, item) else was.entry(doomed, item))
+      }
+    }
+  }
+}
+
+spec fn only_adds_holds(tree: Tree, was: Tree) -> Bool {
+  every name: Name {
+    every item: Item {
+      tree.entry(name, item) == was.entry(name, item)
+        or (was.entry(name, item) is none and not tree.is_own(name, item))
+    }
+  }
+}
+
+spec fn only_drops_entries(tree: Tree, was: Tree) -> Bool {
+  every name: Name {
+    every item: Item {
+      tree.entry(name, item) == was.entry(name, item) or tree.entry(name, item) is none
+    }
+  }
+}
+
 spec fn has_same_parents(tree: Tree, was: Tree) -> Bool {
   every name: Name {
     tree.layers.has(name) == was.layers.has(name)
@@ -354,6 +438,11 @@ fn shielded(tree: Tree, sibling: Name, chosen: Name) -> Layer {
   claim every item: Item { tree.through(result, item) == tree.resolved(sibling, item) }
   claim if result.parent is some(receiver) and tree.layers[chosen].parent == receiver {
     is_shielded(result, tree, receiver, chosen)
+  }
+
+  claim every item: Item {
+    result.entries.get(item) == tree.entry(sibling, item)
+      or (tree.entry(sibling, item) is none and result.entries.get(item)?.is_held == true)
   }
 
   var layer = copy tree.layers[sibling]

@@ -111,13 +111,14 @@ pub spec fn Tree.through(self, layer: Layer, item: Item) -> Figures {
   layer.entries.get(item)?.figures else @beneath(layer.parent, item)
 }
 
-// Whether the scenario's layer has a planner's own entry for the item.
-pub spec fn Tree.is_own(self, name: Name, item: Item) -> Bool {
-  @layers.get(name) is some(layer) and layer.is_own(item)
+// What the scenario's layer itself says about an item.
+pub spec fn Tree.entry(self, name: Name, item: Item) -> Entry? {
+  layer = try @layers.get(name)
+  layer.entries.get(item)
 }
 
-pub spec fn Layer.is_own(self, item: Item) -> Bool {
-  @entries.get(item) is some(entry) and not entry.is_held
+pub spec fn Tree.is_own(self, name: Name, item: Item) -> Bool {
+  @entry(name, item) is some(entry) and not entry.is_held
 }
 
 // Whether every child of `name` has an entry for the item, so that none inherits it.
@@ -175,7 +176,7 @@ pub spec fn Tree.is_edit(self, was: Tree, name: Name, item: Item, figures: Figur
     and layer.parent == earlier.parent
     and @resolved(name, item) == figures
     and layer.entries.has(item) == (figures != was.beneath(layer.parent, item))
-    and layer.entries.has(item) == layer.is_own(item)
+    and layer.entries.has(item) == @is_own(name, item)
     and every other: Item {
       other == item or layer.entries.get(other) == earlier.entries.get(other)
     }
