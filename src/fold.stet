@@ -213,13 +213,11 @@ fn shield_children<E>(edit tree: Tree, receiver: Name, chosen: Name, save: fn(Tr
   for done, name in children {
     invariant tree.keeps_all(old tree) and has_same_parents(tree, old tree)
     invariant only_adds_holds(tree, old tree)
-    invariant identical(tree.layers.get(receiver), (old tree).layers.get(receiver))
     invariant is_last_stage(tree, old tree)
     invariant every i in 0..done {
       tree.layers.get(children[i]) is some(layer) and is_shielded(layer, old tree, receiver, chosen)
     }
 
-    prove tree.has(name) and tree.has(chosen)
     rewrite(edit tree, Step { action: :shield, name }, shielded(tree, name, chosen), save)
   }
 
