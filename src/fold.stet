@@ -244,8 +244,12 @@ fn prune_children<E>(edit tree: Tree, parent: Name, save: fn(Tree, Step) fails E
     invariant every i in 0..done { tree.is_pruned(children[i]) }
     invariant is_last_stage(tree, old tree)
 
+    layer = pruned(tree, tree.layers[name])
+
+    // No figure changes, so nothing on top of it needs a shield.
+    prove every item: Item { tree.through(layer, item) == (old tree).resolved(name, item) }
     spec was = tree
-    rewrite(edit tree, Step { action: :prune, name }, pruned(tree, tree.layers[name]), save)
+    rewrite(edit tree, Step { action: :prune, name }, layer, save)
     prove tree.keeps_all(was)
     prove tree.is_pruned(name)
     prove every i in 0..done { tree.is_pruned(children[i]) } by {
