@@ -1,7 +1,9 @@
 # Notes
 
 ## Open questions
-None.
+- **Should a colleague be able to finish my interrupted job in a sticky folder?** The system won't
+  let them replace my layers or remove my record. So they can read, but can't change the store until
+  I or the folders' owner run a command that changes it. Clearing the sticky bit avoids that.
 
 ## Rules that must always hold
 1. Adopting or deleting a scenario never changes my other scenarios' items or quantities, at any
@@ -47,7 +49,7 @@ None.
 - If any layer is damaged or has lost its parent, every command refuses the store. `init` refuses a
   folder that has a pending.json and no scenarios.
 - An adoption or a deletion that may not save one of its files, such as a write-protected layer, a
-  link, or a colleague's file in a sticky folder, changes nothing and exits with 3. A dry run doesn't
-  check that, so any reader may make one.
+  link, or a colleague's file in a sticky folder, changes nothing and exits with 3. A dry run
+  doesn't check that, so any reader may make one.
 - A layer's file has to be under 1 GiB, which is as much as the JSON reader takes. An edit, adoption
   or deletion that would write a larger one changes nothing, and exits with 3, as does its dry run.

@@ -70,9 +70,9 @@ changes the store finishes it. If that fails, as on a full disk, mend the cause 
 names, and try again. **Never delete pending.json:** that would take back a job that readers have
 seen as done.
 
-Users can share a store through a group. If its folders are sticky, each may only replace or remove
-their own files, so a job that needs a colleague's layer is refused. A job that's cut off there has
-to be finished by whoever began it, or by the folders' owner, with any command that changes the
+Users can share a store through a group. In sticky folders, each may only replace or remove their
+own files, so an edit or a job that needs a colleague's layer is refused. A job that's cut off there
+has to be finished by whoever began it, or by the folders' owner, with any command that changes the
 store.
 
 A store from before there were held entries opens as it is, with every entry a planner's own, even
@@ -113,8 +113,8 @@ About edits and figures, in memory:
 About the store, where the proofs stop at the calls that read and write files:
 - A job is recorded only after the command has looked for an earlier record, and run any job that it
   found there to its end, unless that's a deletion whose scenario has already gone.
-- An adoption is recorded only after it has passed the check of held entries, with `--overwrite` only
-  if the command line had it. That a dry run makes the same check is only tested.
+- An adoption is recorded only after it has passed the check of held entries, with `--overwrite`
+  only if the command line had it. That a dry run makes the same check is only tested.
 - No layer is saved that's over the JSON reader's limit. Its size is checked on every save.
 - If a store is accepted, its tree has a scenario for each layer that was listed, and building the
   tree changes no layer. Listing and decoding the files is only tested.

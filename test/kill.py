@@ -53,8 +53,9 @@ def figures(store):
     def resolve(name):
         layer = saved[name]
         inherited = resolve(layer["parent"]) if "parent" in layer else {}
-        here = {item: entry["held"] if "held" in entry else entry for item, entry in layer["entries"].items()}
-        entries = {**inherited, **here}
+        entries = dict(inherited)
+        for item, entry in layer["entries"].items():
+            entries[item] = entry["held"] if "held" in entry else entry
         return {item: entry for item, entry in entries.items() if entry != "removed"}
 
     return {name: resolve(name) for name in saved}
