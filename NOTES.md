@@ -1,34 +1,49 @@
 # Notes
 
 ## Open questions
-- **Should a colleague be able to finish my interrupted job in a sticky folder?** The system won't
-  let them replace my layers or remove my record. So they can read, but can't change the store until
-  I or the folders' owner run a command that changes it. Clearing the sticky bit avoids that.
+None.
 
 ## Rules that must always hold
-1. Adopting or deleting a scenario never changes my other scenarios' items or quantities, at any
-   step, even if the program is killed or the power fails.
+1. Adopting, updating or deleting a scenario never changes my other scenarios' items or quantities,
+   at any step, even if the program is killed or the power fails.
 2. I see the receiving scenario entirely as it was, or entirely as the adopted one, and never a mix.
+   I see an updated one entirely before or entirely after.
 3. An item that I removed never comes back because a layer was folded away. An adoption never puts
    back what an earlier one changed or removed, unless a planner chose that item's figures for the
    adopted scenario, or I say `--overwrite`.
 4. An interrupted command leaves nothing half made that could change what a later command does.
 5. A change that I was told is done is never lost, even if others work on the store at once.
 6. The report's quantities and total weights are exact.
-7. A kill at any point leaves the same entries held, once the job is finished, as an unbroken run
-   would.
-8. A refused adoption, deletion or sheet changes nothing, and keeps nobody from working.
+7. A kill at any point leaves the same figures and kinds of entry, once the job is finished, as an
+   unbroken run would.
+8. A refused adoption, update, deletion or sheet changes nothing, and keeps nobody from working.
+9. An update never changes figures that a planner chose for that scenario, except contested ones
+   under `--keep parent`. Afterwards the scenario isn't behind.
+10. No run of jobs gets a contested choice adopted, unless a planner settled it or I say
+    `--overwrite`.
 
 ## Other rules
-- An entry that an adoption writes as a shield is *held*, removals included. Every other entry is a
-  planner's *own*, as are all that were saved before there were holds.
-- A `set`, `remove` or sheet row that succeeds ends that entry's hold, even with the same figures.
-  `remove` fails on a held removal, as on any item that isn't shipped, and so leaves the hold.
-- An entry that a deletion hands to a child stays held or own. Whatever an adoption changes in the
-  receiver is the receiver's own. A hold there stays if the adopted entry only repeats its figures.
+- An entry, removals included, is a planner's *own*, *held* or *contested*. One that an adoption or
+  an update writes as a shield is held. Older stores open with nothing contested, and those from
+  before there were holds with nothing held. Figures differ if the quantity or the unit weight does.
+- An entry becomes contested in three ways, and never by an edit:
+  - An adoption or an update changes an item in a scenario, and a direct child has an own entry that
+    differs from the new figures. That's part of the child's `shield` step. Held entries stay held.
+  - An adoption changes an item that was held or contested in the receiver. The receiver's other
+    changes are its own. An entry there keeps its kind if the adopted one only repeats its figures.
+  - A deletion moves a child that has an own entry for an item which the deleted layer had held or
+    contested, even with the same figures. An entry that's handed to a child keeps its kind.
+- A `set`, `remove` or sheet row that succeeds makes a held or contested entry own, even with the
+  same figures. `remove` fails on a removal, as on any item that isn't shipped, and so leaves it.
+- A scenario is *behind* if it has a held or contested entry that differs from what it inherits.
+  `adopt` refuses it without `--overwrite`.
+- `update` drops a scenario's held entries, and keeps its own. It's refused if a contested entry
+  differs from what's inherited, unless `--keep own` makes them all own or `--keep parent` drops
+  them all. Either is allowed if nothing is contested.
 - The adopted scenario stays, as an empty layer, until someone deletes it.
-- An adoption prunes every redundant entry of the receiver and of its direct children. A deletion
-  prunes the children that it moves. An edit never prunes another layer.
+- An adoption prunes every redundant entry of the receiver and of its direct children, whatever its
+  kind, and an update those of the scenario and its direct children. A deletion prunes the children
+  that it moves. An edit never prunes another layer.
 - `set` or `remove` saves no entry if the parent already says the same.
 - A redundant entry goes, even a removal, and the item then follows the parent. Adding it to the
   parent later is a new choice, and not a reappearance.
@@ -42,14 +57,17 @@
   another scenario's.
 - A sheet changes only the items that it lists. One bad or repeated row refuses all of it. Spaces
   around a cell or a column's name are ignored, and so are other columns.
-- Base can't be adopted or deleted.
+- Base can't be adopted, updated or deleted.
 - A store is used from one machine. A command waits for as long as another one holds it.
 - A recorded job is never given up, since readers have seen it as done. One that can't be finished
-  stops every change until the cause is mended.
+  stops every change until the cause is mended. One that an older program recorded is finished by
+  today's rules, so its remaining steps may contest entries.
+- A job that's cut off in a sticky folder is finished by whoever began it, or by the folders' owner.
+  Until then a colleague can read the store, but can't change it.
 - If any layer is damaged or has lost its parent, every command refuses the store. `init` refuses a
   folder that has a pending.json and no scenarios.
-- An adoption or a deletion that may not save one of its files, such as a write-protected layer, a
-  link, or a colleague's file in a sticky folder, changes nothing and exits with 3. A dry run
-  doesn't check that, so any reader may make one.
-- A layer's file has to be under 1 GiB, which is as much as the JSON reader takes. An edit, adoption
-  or deletion that would write a larger one changes nothing, and exits with 3, as does its dry run.
+- An adoption, update or deletion that may not save one of its files, such as a write-protected
+  layer, a link, or a colleague's file in a sticky folder, changes nothing and exits with 3. A dry
+  run doesn't check that, so any reader may make one.
+- A layer's file has to be under 1 GiB, which is as much as the JSON reader takes. An edit or a job
+  that would write a larger one changes nothing, and exits with 3, as does its dry run.
