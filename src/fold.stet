@@ -4,7 +4,7 @@
 // right at each one, and running the job again from there ends as an unbroken run would have.
 import json { Json }
 import ./cargo { Item }
-import ./tree { Entry, Layer, Name, Refusal, Tree }
+import ./tree { Entry, Kind, Layer, Name, Refusal, Tree }
 
 pub type Job = adopt(Name) | delete(Name)
 pub Job is Json { is_saved = true }
@@ -46,7 +46,7 @@ pub fn Job.check_new(self, tree: Tree, may_overwrite: Bool) {
       == (tree.layers.get(name) is some(layer)
         and layer.parent is some(parent)
         and (self is :delete(_) or may_overwrite or every item, entry in layer.entries {
-          not entry.is_held or entry.figures == tree.resolved(parent, item)
+          entry.kind is :own or entry.figures == tree.resolved(parent, item)
         }))
   }
 
@@ -63,7 +63,7 @@ pub fn Job.check_new(self, tree: Tree, may_overwrite: Bool) {
 
   layer = tree.layers[chosen]
   held = layer.entries.filter((item, entry) => {
-    entry.is_held and entry.figures != tree.find(layer.parent, item)
+    entry.kind is :held and entry.figures != tree.find(layer.parent, item)
   })
 
   if held.keys().min() is some(first) { fail Refusal.holds(chosen, count: held.size, first: first) }
@@ -381,9 +381,9 @@ spec fn has_adoption_marks(tree: Tree, was: Tree, chosen: Name) -> Bool {
     every item: Item {
       if tree.entry(name, item) is some(entry) and was.entry(name, item) != entry {
         if was.layers.get(chosen)?.parent == name {
-          not entry.is_held and was.resolved(chosen, item) != was.resolved(name, item)
+          entry.kind is :own and was.resolved(chosen, item) != was.resolved(name, item)
         } else {
-          entry.is_held and was.entry(name, item) is none
+          entry.kind is :held and was.entry(name, item) is none
         }
       }
     }
@@ -444,7 +444,7 @@ fn shielded(tree: Tree, sibling: Name, chosen: Name) -> Layer {
 
   claim every item: Item {
     result.entries.get(item) == tree.entry(sibling, item)
-      or (tree.entry(sibling, item) is none and result.entries.get(item)?.is_held == true)
+      or (tree.entry(sibling, item) is none and result.entries.get(item)?.kind == Kind.held)
   }
 
   var layer = copy tree.layers[sibling]
@@ -475,7 +475,7 @@ fn changes(tree: Tree, chosen: Name) -> Layer {
   }
 
   var layer = pruned(tree, tree.layers[chosen])
-  for _, edit entry in layer.entries { entry.is_held = false }
+  for _, edit entry in layer.entries { entry.kind = :own }
   layer
 }
 

@@ -66,7 +66,7 @@ test "a deleted layer's removals and values pass to its children" {
 
 // Generated trees have three items with few values, so that layers often agree and overlap.
 type Mention = silent | removes | one | two
-data Sketch { parent: u8, mentions: [Mention; 3], holds: [Bool; 3] }
+data Sketch { parent: u8, mentions: [Mention; 3], kinds: [Kind; 3] }
 type Sketches = List<Sketch> where 2 <= it.size <= 8
 
 fn name_at(index: Int) -> Name {
@@ -88,7 +88,7 @@ fn build(sketches: Sketches) -> Tree {
         :two => units(2)
       }
 
-      layer.entries["{item}"] = Entry { figures, is_held: sketch.holds[item] }
+      layer.entries["{item}"] = Entry { figures, kind: sketch.kinds[item] }
     }
 
     tree.add(name_at(index), layer)

@@ -394,11 +394,14 @@ test "an adoption gives the parent its child's figures, and changes no others" w
   })
 }
 
-// Returns the items whose entries in a scenario are held.
-fn held_items(scenario: Str) -> List<Text> {
-  lines = output("diff {scenario}").lines().filter(line => line.ends_with("  held"))
+// Returns the items whose lines in a scenario's `diff` end with this mark.
+fn marked_items(scenario: Str, mark: Str) -> List<Text> {
+  lines = output("diff {scenario}").lines().filter(line => line.ends_with("  {mark}"))
   lines.map(line => Text(line.cut(' ').0))
 }
+
+fn held_items(scenario: Str) -> List<Text> { marked_items(scenario, "held") }
+fn contested_items(scenario: Str) -> List<Text> { marked_items(scenario, "contested") }
 
 test "diff marks the entries that an adoption wrote as shields, and no others" with scenarios {
   with_plans(() => {
@@ -429,6 +432,28 @@ test "an edit ends its item's hold if it succeeds, even with the same figures" w
     )
     expect run_command(command, input: "item,quantity,unit_kg\n{row}\n").exit_code == exit_code
     expect held_items("late").join(" ") == left
+  })
+}
+
+test "an edit settles a contested entry if it succeeds, even with the same figures" with scenarios {
+  with_plans(() => {
+    write_file(
+      "plans/scenarios/late.json",
+      `{"parent":"base","entries":{"diesel":{"contested":{"carried":{"quantity":950,"unit_kg":180}}},"lime":{"contested":"removed"}}}`,
+    )
+    (command, row, exit_code, left) = each(
+      ("set late diesel 950", "", 0, "lime"),
+      ("remove late diesel", "", 0, "lime"),
+      ("reset late diesel", "", 0, "lime"),
+      ("load late -", "diesel,950,", 0, "lime"),
+      ("load late -", "lime,removed,", 0, "diesel"),
+      ("remove late lime", "", 1, "diesel lime"),
+      ("load late -", "diesel,950,\nlime,8,", 1, "diesel lime"),
+      ("set base diesel 950", "", 0, "diesel lime"),
+    )
+    expect run_command(command, input: "item,quantity,unit_kg\n{row}\n").exit_code == exit_code
+    expect contested_items("late").join(" ") == left
+    expect contested_items("lean").is_empty()
   })
 }
 

@@ -37,7 +37,7 @@ pub fn differences(tree: Tree, name: Name) -> Text {
   for item in layer.entries.keys().sorted() {
     (inherited, entry) = (tree.find(layer.parent, item), layer.entries[item])
     var row: List<Text> = [item, figures(inherited.line()), figures(entry.figures.line())]
-    if entry.is_held { row.push("held") }
+    if entry.kind is not :own { row.push(entry.kind.name) }
     rows.push(row)
   }
 

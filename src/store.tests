@@ -2,7 +2,7 @@ import ./cargo { Kilograms, Line }
 import ./tree { Entry }
 
 // The entry that takes the most bytes to write.
-const longest = Entry.held(:carried(Line {
+const longest = Entry.contested(:carried(Line {
   quantity: Int.max_value(),
   unit_kg: Kilograms.units(Int.max_value()),
 }))
@@ -54,4 +54,11 @@ test "a layer from before there were holds has only own entries, and is written 
   expect layer.entries.values()
     == [Entry.own(:removed), Entry.own(:carried(Line { quantity: 8, unit_kg: 2400.5 }))]
   expect encode("plans", "lean", layer, json.max_size) == "{saved}\n"
+}
+
+test "a layer from before entries were contested keeps its holds, and is written as it was" {
+  saved = `{"parent":"base","entries":{"lime":{"held":{"carried":{"quantity":40,"unit_kg":1000.000}}},"rope":"removed","tyres":{"held":"removed"}}}`
+  layer = json.decode_saved<Layer>(saved)
+  expect layer.entries.values().map(entry => entry.kind) == [:held, :own, :held]
+  expect encode("plans", "late", layer, json.max_size) == "{saved}\n"
 }

@@ -19,20 +19,28 @@ pub fn Figures.line(self) -> Line? {
   if self is :carried(line) { line } else { none }
 }
 
-// What a layer says about an item. It's held if an adoption wrote it as a shield, so that nobody
-// chose it for this scenario. Otherwise it's a planner's own.
-pub data Entry { figures: Figures, is_held: Bool }
+pub type Kind =
+  | own        // a planner chose it for this scenario
+  | held       // a job wrote it as a shield, so nobody chose it
+  | contested  // a planner chose it, but an adopted choice conflicts with it
 
-pub fn Entry.own(figures: Figures) -> Entry { Entry { figures, is_held: false } }
-pub fn Entry.held(figures: Figures) -> Entry { Entry { figures, is_held: true } }
+// What a layer says about an item.
+pub data Entry { figures: Figures, kind: Kind }
+
+pub fn Entry.own(figures: Figures) -> Entry { Entry { figures, kind: :own } }
+pub fn Entry.held(figures: Figures) -> Entry { Entry { figures, kind: :held } }
+pub fn Entry.contested(figures: Figures) -> Entry { Entry { figures, kind: :contested } }
 
 // In a file, a planner's own entry is just its figures.
-pub type SavedEntry = carried(Line) | removed | held(Figures)
+pub type SavedEntry = carried(Line) | removed | held(Figures) | contested(Figures)
 
 pub Entry is StandIn {
   fn stand_in(self) -> SavedEntry {
-    if @is_held { return :held(@figures) }
-    if @figures is :carried(line) { :carried(line) } else { :removed }
+    match @kind {
+      :own => if @figures is :carried(line) { :carried(line) } else { :removed }
+      :held => :held(@figures)
+      :contested => :contested(@figures)
+    }
   }
 
   fn from_stand_in(take saved: SavedEntry) -> Entry? {
@@ -40,6 +48,7 @@ pub Entry is StandIn {
       :carried(line) => Entry.own(:carried(line))
       :removed => Entry.own(:removed)
       :held(figures) => Entry.held(figures)
+      :contested(figures) => Entry.contested(figures)
     }
   }
 }
@@ -118,7 +127,7 @@ pub spec fn Tree.entry(self, name: Name, item: Item) -> Entry? {
 }
 
 pub spec fn Tree.is_own(self, name: Name, item: Item) -> Bool {
-  @entry(name, item) is some(entry) and not entry.is_held
+  @entry(name, item) is some(entry) and entry.kind is :own
 }
 
 // Whether every child of `name` has an entry for the item, so that none inherits it.
