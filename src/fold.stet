@@ -38,16 +38,13 @@ pub fn Job.check(self, tree: Tree) {
 }
 
 // Fails if the job can't be done, or would undo an earlier adoption without leave to overwrite it.
-// This is only for a new job: one that's been recorded is finished whatever is held.
+// This is only for a new job: one that's been recorded is finished even if its scenario is behind.
 pub fn Job.check_new(self, tree: Tree, may_overwrite: Bool) {
-  // It's refused just when it has no parent, or would adopt a held entry that differs from that.
+  // It's refused just when it has no parent, or would adopt a scenario that's behind.
   claim match self {
     :adopt(name) | :delete(name) => succeeds
-      == (tree.layers.get(name) is some(layer)
-        and layer.parent is some(parent)
-        and (self is :delete(_) or may_overwrite or every item, entry in layer.entries {
-          entry.kind is :own or entry.figures == tree.resolved(parent, item)
-        }))
+      == (tree.layers.get(name)?.parent is not none
+        and (self is :delete(_) or may_overwrite or not tree.lags(name)))
   }
 
   // So the receiver has nothing to take from the adopted scenario but a planner's own entries.
@@ -61,12 +58,10 @@ pub fn Job.check_new(self, tree: Tree, may_overwrite: Bool) {
   :adopt(chosen) = self else return
   if may_overwrite { return }
 
-  layer = tree.layers[chosen]
-  held = layer.entries.filter((item, entry) => {
-    entry.kind is :held and entry.figures != tree.find(layer.parent, item)
-  })
-
-  if held.keys().min() is some(first) { fail Refusal.holds(chosen, count: held.size, first: first) }
+  (held, contested) = (tree.differing(chosen, :held), tree.differing(chosen, :contested))
+  if (held + contested).min() is some(first) {
+    fail Refusal.behind(chosen, held: held.size, contested: contested.size, first: first)
+  }
 }
 
 // Whether `stage` is one that this job may leave on the disk, if it began with `was`.

@@ -51,7 +51,7 @@ data Reporting {
 }
 
 data Adopting {
-  overwrite: Bool,  // adopt held entries too, though that undoes an earlier adoption
+  overwrite: Bool,  // adopt one that's behind, though that undoes an earlier adoption
 }
 
 Options is cli.Cli { store as "-s --store DIR", command as "COMMAND" }

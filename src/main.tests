@@ -496,9 +496,39 @@ test "a second adoption doesn't put back the lime that the first one removed" wi
   })
 }
 
-fn holds_message(count: Str, first: Str) -> Text {
-  "late has {count} that would undo an earlier adoption, starting with {first}. "
-    + "Use `reset` to follow the parent, or --overwrite to adopt the held figures too"
+fn behind_message(count: Str, first: Str) -> Text {
+  "late is behind on {count}, starting with {first}, so it would undo an earlier adoption. "
+    + "Use `update` or `reset` to follow the parent, or --overwrite to adopt those figures too"
+}
+
+// Returns the scenarios that `list` says are behind.
+fn behind_scenarios() -> List<Text> {
+  lines = output("list").lines().filter(line => line.ends_with("  behind"))
+  lines.map(line => Text(line.cut(' ').0))
+}
+
+test "a scenario is behind while a held or contested entry differs from its parent" with scenarios {
+  with_plans(() => {
+    (kind, count) =
+      each(("held", "1 item (1 held, 0 contested)"), ("contested", "1 item (0 held, 1 contested)"))
+    write_file(
+      "plans/scenarios/late.json",
+      `{"parent":"base","entries":{"lime":{"KIND":{"carried":{"quantity":40,"unit_kg":1000}}}}}`.replace(
+        "KIND",
+        kind,
+      ),
+    )
+    expect behind_scenarios().is_empty()
+
+    expect output(each("set base lime 41", "set base lime 40 --kg 999", "remove base lime")) == ""
+    expect behind_scenarios() == ["late"]
+    expect_error("adopt late", 1, behind_message(count, "lime"))
+    expect_error("adopt late --dry-run", 1, behind_message(count, "lime"))
+
+    expect output("set base lime 40 --kg 1000") == ""
+    expect behind_scenarios().is_empty()
+    _ = output("adopt late")
+  })
 }
 
 test "a refused adoption counts the held entries that differ, and names the first" with scenarios {
@@ -507,13 +537,13 @@ test "a refused adoption counts the held entries that differ, and names the firs
     expect output("set lean Salt 5 --kg 25") == ""
     _ = output("adopt lean")
     command = each("adopt late", "adopt late --dry-run")
-    expect_error(command, 1, holds_message("3 held items", "Salt"))
+    expect_error(command, 1, behind_message("3 items (3 held, 0 contested)", "Salt"))
     expect output("reset late Salt") == ""
-    expect_error(command, 1, holds_message("2 held items", "lime"))
+    expect_error(command, 1, behind_message("2 items (2 held, 0 contested)", "lime"))
 
     // Lime is still held, but adopting it would now change nothing.
     expect output("set base lime 40 --kg 1000") == ""
-    expect_error(command, 1, holds_message("1 held item", "tyres"))
+    expect_error(command, 1, behind_message("1 item (1 held, 0 contested)", "tyres"))
     expect output("reset late tyres") == "" and held_items("late") == ["lime"]
     _ = output(command)
   })
@@ -561,7 +591,7 @@ test "a store from before there were holds goes through the owner's example" wit
       lean      181204.000  181204.000  unchanged
 
       """
-    expect_error("adopt late --brief", 1, holds_message("2 held items", "lime"))
+    expect_error("adopt late --brief", 1, behind_message("2 items (2 held, 0 contested)", "lime"))
     expect output("diff late") == """
       item           inherited              here
       diesel  900 x 180.000 kg  950 x 180.000 kg

@@ -77,6 +77,14 @@ fn Model.is_held(self, name: Scenario, good: Good) -> Bool {
   @has_entry(name, good) and @sheets[name].held.has(good)
 }
 
+fn Model.differs(self, name: Scenario, good: Good) -> Bool {
+  @figures(name, good) != @figures(@sheets[name].parent, good)
+}
+
+fn Model.is_behind(self, name: Scenario) -> Bool {
+  Good.all.any(good => @is_held(name, good) and @differs(name, good))
+}
+
 fn Model.write(edit self, name: Scenario, good: Good, figures: Figures, is_held: Bool = false) {
   @sheets[name].entries.swap_remove(good)
   @sheets[name].held.swap_remove(good)
@@ -136,13 +144,7 @@ pub fn Model.after(self, request: Request) -> Model? {
     }
     :adopt(name, overwrite) => {
       parent = try @sheets.get(name)?.parent
-      for good in Good.all {
-        if @is_held(name, good)
-            and @figures(name, good) != @figures(parent, good)
-            and not overwrite {
-          return none
-        }
-      }
+      if @is_behind(name) and not overwrite { return none }
 
       next.copy_cargo(parent, self, name, good => {
         @is_held(parent, good) and @figures(parent, good) == @figures(name, good)
@@ -220,8 +222,9 @@ pub fn Model.list(self) -> Text {
     sheet = @sheets[name]
     items = @cargo(name).count(line => line is not :absent)
     text.add(
-      "{name.name} {sheet.parent?.name else "-"} {sheet.entries.size} {items} {@weight(name)}\n"
+      "{name.name} {sheet.parent?.name else "-"} {sheet.entries.size} {items} {@weight(name)}"
     )
+    text.add(if @is_behind(name) { " behind\n" } else { "\n" })
   }
 
   text

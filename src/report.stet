@@ -24,7 +24,15 @@ pub fn overview(tree: Tree) -> Text {
     layer = tree.layers[name]
     cargo = tree.cargo(name)
     weight = kilograms_text(total_grams(cargo))
-    rows.push([name, layer.parent else "-", "{layer.entries.size}", "{cargo.size}", weight])
+    var row: List<Text> = [
+      name,
+      layer.parent else "-",
+      "{layer.entries.size}",
+      "{cargo.size}",
+      weight,
+    ]
+    if tree.is_behind(name) { row.push("behind") }
+    rows.push(row)
   }
 
   unicode.format_table(rows, [:left, :left, :right, :right, :right])

@@ -66,7 +66,7 @@ pub type Refusal =
   | no_item(Name, Item)
   | nothing_to_remove(Name, Item)
   | no_weight(Name, Item)
-  | holds(Name, count: Int, first: Item)
+  | behind(Name, held: Size, contested: Size, first: Item)
 
 pub Refusal is Shown {
   fn text(self) -> Text {
@@ -79,13 +79,18 @@ pub Refusal is Shown {
       :no_item(name, item) => "{name} has no {item}"
       :nothing_to_remove(name, item) => "there's no {item} to remove in {name} or its parent"
       :no_weight(name, item) => "{item} is new to {name}, so it needs a unit weight"
-      :holds(name, count, first) => {
-        items = if count == 1 { "1 held item" } else { "{count} held items" }
-        "{name} has {items} that would undo an earlier adoption, starting with {first}. "
-          + "Use `reset` to follow the parent, or --overwrite to adopt the held figures too"
+      :behind(name, held, contested, first) => {
+        items = count_of_items(held + contested)
+        "{name} is behind on {items} ({held} held, {contested} contested), starting with {first}, "
+          + "so it would undo an earlier adoption. Use `update` or `reset` to follow the parent, "
+          + "or --overwrite to adopt those figures too"
       }
     }
   }
+}
+
+fn count_of_items(count: Int) -> Text {
+  if count == 1 { "1 item" } else { "{count} items" }
 }
 
 pub type Tree { pub readonly layers: Map<Name, Layer>, ranks: Map<Name, Size> }
@@ -128,6 +133,13 @@ pub spec fn Tree.entry(self, name: Name, item: Item) -> Entry? {
 
 pub spec fn Tree.is_own(self, name: Name, item: Item) -> Bool {
   @entry(name, item) is some(entry) and entry.kind is :own
+}
+
+// Whether the scenario has a held or contested entry that differs from what it inherits.
+pub spec fn Tree.lags(self, name: Name) -> Bool {
+  @layers.get(name) is some(layer) and any item, entry in layer.entries {
+    entry.kind is :held | :contested and entry.figures != @beneath(layer.parent, item)
+  }
 }
 
 // Whether every child of `name` has an entry for the item, so that none inherits it.
@@ -255,6 +267,32 @@ pub fn Tree.cargo(self, name: Name) -> Cargo {
   }
 
   cargo
+}
+
+pub fn Tree.is_behind(self, name: Name) -> Bool {
+  require @has(name)
+  claim result == @lags(name)
+
+  layer = @layers[name]
+  layer.entries.any((item, entry) => {
+    entry.kind is not :own and entry.figures != @find(layer.parent, item)
+  })
+}
+
+// The items for which a scenario has an entry of this kind that differs from what it inherits.
+pub fn Tree.differing(self, name: Name, kind: Kind) -> List<Item> {
+  require @has(name)
+  claim every item: Item {
+    result.has(item)
+      == (@entry(name, item) is some(entry)
+        and entry.kind == kind
+        and entry.figures != @beneath(@layers[name].parent, item))
+  }
+
+  layer = @layers[name]
+  layer.entries
+    .filter((item, entry) => entry.kind == kind and entry.figures != @find(layer.parent, item))
+    .keys()
 }
 
 // The scenarios that lie directly on this one, in order of name.
