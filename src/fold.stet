@@ -4,7 +4,7 @@
 // right at each one, and running the job again from there ends as an unbroken run would have.
 import json { Json }
 import ./cargo { Item }
-import ./tree { Entry, Kind, Layer, Name, Refusal, Tree }
+import ./tree { Entry, Figures, Kind, Layer, Name, Refusal, Tree }
 
 pub type Job = adopt(Name) | delete(Name)
 pub Job is Json { is_saved = true }
@@ -171,53 +171,86 @@ fn adopt<E>(edit tree: Tree, chosen: Name, save: fn(Tree, Step) fails E) {
   claim if succeeds { has_adoption_marks(tree, old tree, chosen) }
 
   receiver = copy tree.parent(chosen)
-  shield_children(edit tree, receiver, chosen, save)
-
-  // This is the only step that changes any figures, and it's a single write.
-  folded = pruned(tree, merged(tree.layers[receiver], changes(tree, chosen)))
+  folded = pruned(tree, merged(tree.layers[receiver], adopted_entries(tree, chosen)))
   prove every item: Item { tree.through(folded, item) == tree.resolved(chosen, item) }
-  prove every item: Item {
-    tree.resolved(receiver, item) == tree.resolved(chosen, item) or tree.is_covered(receiver, item)
-  }
-
-  rewrite(edit tree, Step { action: :fold, name: copy receiver }, folded, save)
-  prove tree.keeps_others(old tree, receiver) and tree.matches(receiver, old tree, chosen)
-  prove tree.is_pruned(receiver)
-  prove has_same_parents(tree, old tree)
-  prove has_adoption_marks(tree, old tree, chosen)
-
-  prune_children(edit tree, receiver, save)
+  change_figures(edit tree, Step { action: :fold, name: receiver }, folded, save)
 }
 
-fn shield_children<E>(edit tree: Tree, receiver: Name, chosen: Name, save: fn(Tree, Step) fails E) {
-  require tree.layers.get(chosen)?.parent == receiver
+// Gives the step's scenario a new layer, whose figures may differ, and changes nobody else's. Its
+// children are shielded first, and pruned last.
+fn change_figures<E>(edit tree: Tree, step: Step, take layer: Layer, save: fn(Tree, Step) fails E) {
+  proved require tree.layers.get(step.name) is some(had) and had.parent == layer.parent
+  proved require tree.repeats_nothing(layer)
+  claim before hand_over(stage, _, _) {
+    stage.keeps_others(old tree, step.name)
+      and (stage.matches(step.name, old tree, step.name)
+        or stage.shows(step.name, old tree, old layer))
+  }
+
+  claim fails == (hand_over failed _)
+  claim before hand_over(stage, taken, _) { follows_last_stage(stage, taken.name, old tree) }
+  claim if succeeds { is_last_stage(tree, old tree) }
+  claim if succeeds {
+    tree.keeps_others(old tree, step.name)
+      and tree.shows(step.name, old tree, old layer)
+      and tree.is_pruned(step.name)
+      and has_pruned_children(tree, old tree, step.name)
+  }
+
+  claim if succeeds {
+    every item: Item { tree.entry(step.name, item) == (old layer).entries.get(item) }
+  }
+
+  claim if succeeds { has_shield_marks(tree, old tree, step.name) }
+
+  shield_children(edit tree, step.name, changes(tree, step.name, layer), save)
+
+  // This is the only step that changes any figures, and it's a single write.
+  rewrite(edit tree, step, layer, save)
+  prune_children(edit tree, step.name, save)
+}
+
+fn shield_children<E>(
+  edit tree: Tree,
+  parent: Name,
+  changes: Changes,
+  save: fn(Tree, Step) fails E,
+) {
   claim before hand_over(stage, _, _) { stage.keeps_all(old tree) }
   claim tree.keeps_all(old tree) and has_same_parents(tree, old tree)
-  claim only_adds_holds(tree, old tree)
-  claim identical(tree.layers.get(receiver), (old tree).layers.get(receiver))
+  claim identical(tree.layers.get(parent), (old tree).layers.get(parent))
   claim fails == (hand_over failed _)
   claim before hand_over(stage, step, _) { follows_last_stage(stage, step.name, old tree) }
   claim if succeeds { is_last_stage(tree, old tree) }
   claim if succeeds {
-    every _, layer in tree.layers {
-      if layer.parent == receiver { is_shielded(layer, old tree, receiver, chosen) }
+    every name: Name {
+      every item: Item {
+        tree.entry(name, item)
+          == if (old tree).layers.get(name)?.parent == parent {
+            shielded_entry(old tree, name, item, changes.get(item))
+          } else {
+            (old tree).entry(name, item)
+          }
+      }
     }
   }
 
-  children = tree.children(receiver)
+  children = tree.children(parent)
   for done, name in children {
     invariant tree.keeps_all(old tree) and has_same_parents(tree, old tree)
-    invariant only_adds_holds(tree, old tree)
     invariant is_last_stage(tree, old tree)
-    invariant every i in 0..done {
-      tree.layers.get(children[i]) is some(layer) and is_shielded(layer, old tree, receiver, chosen)
+    invariant every other: Name {
+      children[..done].has(other) or identical(tree.layers.get(other), (old tree).layers.get(other))
     }
 
-    rewrite(edit tree, Step { action: :shield, name }, shielded(tree, name, chosen), save)
-  }
+    invariant every i in 0..done {
+      every item: Item {
+        tree.entry(children[i], item)
+          == shielded_entry(old tree, children[i], item, changes.get(item))
+      }
+    }
 
-  prove every name, layer in tree.layers {
-    if layer.parent == receiver { children.has(name) }
+    rewrite(edit tree, Step { action: :shield, name }, shielded(tree, name, changes), save)
   }
 }
 
@@ -369,20 +402,44 @@ proof fn stays_pruned(was: Tree, now: Tree, changed: Name, name: Name) {
   claim now.is_pruned(name)
 }
 
-// Whether each entry that isn't as it was is either the receiver's own, for an item that adopting
-// `chosen` changes, or another scenario's new shield, which is held.
-spec fn has_adoption_marks(tree: Tree, was: Tree, chosen: Name) -> Bool {
+// What a scenario's entry for an item becomes when its parent is about to get the figures in
+// `change`, if there are any.
+spec fn shielded_entry(was: Tree, child: Name, item: Item, change: Figures?) -> Entry? {
+  if change is none { return was.entry(child, item) }
+  was.entry(child, item) else Entry.held(was.resolved(child, item))
+}
+
+// Whether each entry outside `changed` is as it was, but for its children's shields against the
+// figures that it has now.
+spec fn has_shield_marks(tree: Tree, was: Tree, changed: Name) -> Bool {
   every name: Name {
     every item: Item {
-      if tree.entry(name, item) is some(entry) and was.entry(name, item) != entry {
-        if was.layers.get(chosen)?.parent == name {
-          entry.kind is :own and was.resolved(chosen, item) != was.resolved(name, item)
+      if name != changed and tree.entry(name, item) is some(entry) {
+        figures = tree.resolved(changed, item)
+        if was.layers.get(name)?.parent == changed and figures != was.resolved(changed, item) {
+          entry == shielded_entry(was, name, item, figures)
         } else {
-          entry.kind is :held and was.entry(name, item) is none
+          entry == was.entry(name, item)
         }
       }
     }
   }
+}
+
+// Whether each of the receiver's entries is as it was, or its own for an item that adopting
+// `chosen` changes, and the other scenarios' entries have only been shielded.
+spec fn has_adoption_marks(tree: Tree, was: Tree, chosen: Name) -> Bool {
+  was.layers.get(chosen)?.parent is some(receiver)
+    and has_shield_marks(tree, was, receiver)
+    and every item: Item {
+      if tree.entry(receiver, item) is some(entry) {
+        if was.resolved(chosen, item) == was.resolved(receiver, item) {
+          entry == was.entry(receiver, item)
+        } else {
+          entry.kind is :own
+        }
+      }
+    }
 }
 
 // Whether each entry that isn't as it was is new to its layer, and is just as `doomed` had it.
@@ -392,15 +449,6 @@ spec fn has_deletion_marks(tree: Tree, was: Tree, doomed: Name) -> Bool {
       if tree.entry(name, item) is some(entry) {
         entry == (was.entry(name, item) else was.entry(doomed, item))
       }
-    }
-  }
-}
-
-spec fn only_adds_holds(tree: Tree, was: Tree) -> Bool {
-  every name: Name {
-    every item: Item {
-      tree.entry(name, item) == was.entry(name, item)
-        or (was.entry(name, item) is none and not tree.is_own(name, item))
     }
   }
 }
@@ -420,37 +468,46 @@ spec fn has_same_parents(tree: Tree, was: Tree) -> Bool {
   }
 }
 
-// Whether the layer has an entry for each item on which `receiver` and `chosen` differ.
-spec fn is_shielded(layer: Layer, tree: Tree, receiver: Name, chosen: Name) -> Bool {
-  every item: Item {
-    layer.entries.has(item) or tree.resolved(receiver, item) == tree.resolved(chosen, item)
-  }
-}
+// The new figures of each item that's about to change in a scenario.
+type Changes = Map<Item, Figures>
 
-// Returns `sibling`'s layer, with a held entry for each item that it inherits and `chosen`
-// changes. For an item that `chosen` adds, that entry is a removal.
-fn shielded(tree: Tree, sibling: Name, chosen: Name) -> Layer {
-  require tree.has(sibling) and tree.has(chosen)
-  claim result.parent == tree.layers[sibling].parent
-  claim every item: Item { tree.through(result, item) == tree.resolved(sibling, item) }
-  claim if result.parent is some(receiver) and tree.layers[chosen].parent == receiver {
-    is_shielded(result, tree, receiver, chosen)
-  }
-
+// Returns what would change in a scenario, if this were its layer.
+fn changes(tree: Tree, name: Name, layer: Layer) -> Changes {
+  require tree.layers.get(name) is some(had) and had.parent == layer.parent
   claim every item: Item {
-    result.entries.get(item) == tree.entry(sibling, item)
-      or (tree.entry(sibling, item) is none and result.entries.get(item)?.kind == Kind.held)
+    figures = tree.through(layer, item)
+    result.get(item) == if figures == tree.resolved(name, item) { none } else { some(figures) }
   }
 
-  var layer = copy tree.layers[sibling]
-  for item, entry in tree.layers[chosen].entries {
+  var changed = Map<Item, Figures>()
+  for item, entry in layer.entries {
+    if entry.figures != tree.find(name, item) { changed[item] = entry.figures }
+  }
+
+  for item, entry in tree.layers[name].entries {
     if layer.entries.has(item) { continue }
     inherited = tree.find(layer.parent, item)
-    if inherited != entry.figures { layer.entries[item] = Entry.held(inherited) }
+    if inherited != entry.figures { changed[item] = inherited }
   }
 
-  prove every item, entry in tree.layers[chosen].entries {
-    layer.entries.has(item) or entry.figures == tree.beneath(layer.parent, item)
+  changed
+}
+
+// Returns `child`'s layer, with a held entry for each item that it inherits and is about to change.
+// For an item that's being added, that entry is a removal.
+fn shielded(tree: Tree, child: Name, changes: Changes) -> Layer {
+  require tree.has(child)
+  claim result.parent == tree.layers[child].parent
+  claim every item: Item { tree.through(result, item) == tree.resolved(child, item) }
+  claim every item: Item {
+    result.entries.get(item) == shielded_entry(tree, child, item, changes.get(item))
+  }
+
+  var layer = copy tree.layers[child]
+  for item, _ in changes {
+    if not layer.entries.has(item) {
+      layer.entries[item] = Entry.held(tree.find(layer.parent, item))
+    }
   }
 
   layer
@@ -458,7 +515,7 @@ fn shielded(tree: Tree, sibling: Name, chosen: Name) -> Layer {
 
 // Returns the entries that adopting `chosen` changes in its parent, each as a planner's own. One
 // that only repeats the parent is left out, so that it can't end a hold there.
-fn changes(tree: Tree, chosen: Name) -> Layer {
+fn adopted_entries(tree: Tree, chosen: Name) -> Layer {
   require tree.has(chosen)
   claim every item: Item {
     result.entries.get(item)

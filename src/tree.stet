@@ -170,6 +170,11 @@ pub spec fn Tree.matches(self, name: Name, was: Tree, source: Name) -> Bool {
   @layers.has(name) and every item: Item { @resolved(name, item) == was.resolved(source, item) }
 }
 
+// Whether `name` has exactly the figures that `layer` would give it in `was`.
+pub spec fn Tree.shows(self, name: Name, was: Tree, layer: Layer) -> Bool {
+  @layers.has(name) and every item: Item { @resolved(name, item) == was.through(layer, item) }
+}
+
 // Whether every scenario but `changed` has exactly the figures that it has in `was`.
 pub spec fn Tree.keeps_others(self, was: Tree, changed: Name) -> Bool {
   every name: Name {
