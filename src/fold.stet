@@ -10,7 +10,7 @@ pub type Job = adopt(Name) | delete(Name)
 pub Job is Json { is_saved = true }
 
 pub type Action =
-  | shield  // gives a scenario the old values that an adoption is about to change beneath it
+  | shield  // keeps a scenario's figures from a change beneath it, and marks those that conflict
   | fold    // merges the adopted layer into its parent
   | prune   // removes entries that only repeat what's inherited
   | rebase  // moves a scenario off a layer that's being deleted, with the entries it needs from it
@@ -115,7 +115,7 @@ pub fn Job.run<E>(self, edit tree: Tree, save: fn(Tree, Step) fails E) {
     }
   }
 
-  // It never passes a shield off as a planner's choice, or the reverse.
+  // Each entry that it leaves is of just the kind that the rules give it.
   claim if succeeds {
     match self {
       :adopt(chosen) => has_adoption_marks(tree, old tree, chosen)
@@ -328,7 +328,7 @@ fn delete<E>(edit tree: Tree, doomed: Name, save: fn(Tree, Step) fails E) {
     prove every item: Item { tree.through(rebased, item) == tree.resolved(name, item) }
     prove tree.layers.get(name)?.parent == doomed
     prove every item, entry in rebased.entries {
-      entry == ((old tree).entry(name, item) else (old tree).entry(doomed, item))
+      entry == laid_over((old tree).entry(doomed, item), (old tree).entry(name, item))
     }
 
     spec was = tree
@@ -405,8 +405,13 @@ proof fn stays_pruned(was: Tree, now: Tree, changed: Name, name: Name) {
 // What a scenario's entry for an item becomes when its parent is about to get the figures in
 // `change`, if there are any.
 spec fn shielded_entry(was: Tree, child: Name, item: Item, change: Figures?) -> Entry? {
-  if change is none { return was.entry(child, item) }
-  was.entry(child, item) else Entry.held(was.resolved(child, item))
+  figures = change else return was.entry(child, item)
+  entry = was.entry(child, item) else return Entry.held(was.resolved(child, item))
+  if entry.kind is :own and entry.figures != figures {
+    Entry.contested(entry.figures)
+  } else {
+    entry
+  }
 }
 
 // Whether each entry outside `changed` is as it was, but for its children's shields against the
@@ -426,8 +431,8 @@ spec fn has_shield_marks(tree: Tree, was: Tree, changed: Name) -> Bool {
   }
 }
 
-// Whether each of the receiver's entries is as it was, or its own for an item that adopting
-// `chosen` changes, and the other scenarios' entries have only been shielded.
+// Whether each of the receiver's entries is as it was, unless adopting `chosen` changes that item,
+// and the other scenarios' entries have only been shielded.
 spec fn has_adoption_marks(tree: Tree, was: Tree, chosen: Name) -> Bool {
   was.layers.get(chosen)?.parent is some(receiver)
     and has_shield_marks(tree, was, receiver)
@@ -435,6 +440,8 @@ spec fn has_adoption_marks(tree: Tree, was: Tree, chosen: Name) -> Bool {
       if tree.entry(receiver, item) is some(entry) {
         if was.resolved(chosen, item) == was.resolved(receiver, item) {
           entry == was.entry(receiver, item)
+        } else if was.is_unsettled(receiver, item) {
+          entry.kind is :contested
         } else {
           entry.kind is :own
         }
@@ -442,14 +449,29 @@ spec fn has_adoption_marks(tree: Tree, was: Tree, chosen: Name) -> Bool {
     }
 }
 
-// Whether each entry that isn't as it was is new to its layer, and is just as `doomed` had it.
+// Whether each entry is as it was, or is handed to a child just as `doomed` had it, but for a
+// child's own entry for an item that was unsettled in `doomed`, which is contested.
 spec fn has_deletion_marks(tree: Tree, was: Tree, doomed: Name) -> Bool {
   every name: Name {
     every item: Item {
       if tree.entry(name, item) is some(entry) {
-        entry == (was.entry(name, item) else was.entry(doomed, item))
+        if was.layers.get(name)?.parent == doomed {
+          entry == laid_over(was.entry(doomed, item), was.entry(name, item))
+        } else {
+          entry == was.entry(name, item)
+        }
       }
     }
+  }
+}
+
+// The one entry that takes the place of these two.
+spec fn laid_over(lower: Entry?, upper: Entry?) -> Entry? {
+  top = upper else return lower
+  if top.kind is :own and lower is some(under) and under.kind is :held | :contested {
+    Entry.contested(top.figures)
+  } else {
+    top
   }
 }
 
@@ -494,7 +516,8 @@ fn changes(tree: Tree, name: Name, layer: Layer) -> Changes {
 }
 
 // Returns `child`'s layer, with a held entry for each item that it inherits and is about to change.
-// For an item that's being added, that entry is a removal.
+// For an item that's being added, that entry is a removal. An own entry that differs from the new
+// figures is contested.
 fn shielded(tree: Tree, child: Name, changes: Changes) -> Layer {
   require tree.has(child)
   claim result.parent == tree.layers[child].parent
@@ -504,8 +527,10 @@ fn shielded(tree: Tree, child: Name, changes: Changes) -> Layer {
   }
 
   var layer = copy tree.layers[child]
-  for item, _ in changes {
-    if not layer.entries.has(item) {
+  for item, figures in changes {
+    if edit layer.entries.get(item) is some(entry) {
+      if entry.kind is :own and entry.figures != figures { entry.kind = :contested }
+    } else {
       layer.entries[item] = Entry.held(tree.find(layer.parent, item))
     }
   }
@@ -514,7 +539,7 @@ fn shielded(tree: Tree, child: Name, changes: Changes) -> Layer {
 }
 
 // Returns the entries that adopting `chosen` changes in its parent, each as a planner's own. One
-// that only repeats the parent is left out, so that it can't end a hold there.
+// that only repeats the parent is left out, so that the entry there keeps its kind.
 fn adopted_entries(tree: Tree, chosen: Name) -> Layer {
   require tree.has(chosen)
   claim every item: Item {
@@ -532,15 +557,21 @@ fn adopted_entries(tree: Tree, chosen: Name) -> Layer {
 }
 
 // Returns one layer that says what the two say together. Removals are kept like any other entry,
-// since a layer further down may still carry the item.
+// since a layer further down may still carry the item. An own entry that takes the place of a held
+// or contested one is contested, since it was chosen without the change that that one hides.
 fn merged(lower: Layer, upper: Layer) -> Layer {
   claim result.parent == lower.parent
   claim every item: Item {
-    result.entries.get(item) == (upper.entries.get(item) else lower.entries.get(item))
+    result.entries.get(item) == laid_over(lower.entries.get(item), upper.entries.get(item))
   }
 
   var layer = copy lower
-  for item, entry in upper.entries { layer.entries[item] = entry }
+  for item, entry in upper.entries {
+    is_contested =
+      entry.kind is :own and lower.entries.get(item) is some(under) and under.kind is not :own
+    layer.entries[item] = if is_contested { Entry.contested(entry.figures) } else { entry }
+  }
+
   layer
 }
 

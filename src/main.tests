@@ -408,7 +408,7 @@ test "diff marks the entries that an adoption wrote as shields, and no others" w
     _ = output("adopt lean")
     expect output("diff late") == """
       item           inherited              here
-      diesel  700 x 180.000 kg  950 x 180.000 kg
+      diesel  700 x 180.000 kg  950 x 180.000 kg  contested
       lime                none  40 x 1000.000 kg  held
       tyres    8 x 2400.500 kg              none  held
 
@@ -457,16 +457,17 @@ test "an edit settles a contested entry if it succeeds, even with the same figur
   })
 }
 
-test "an entry that a deletion hands to a child stays held or own" with scenarios {
+test "a deletion hands entries on as they are, and contests a child's own over a hold"
+    with scenarios {
   with_plans(() => {
     _ = output("adopt lean")
     expect output("branch later --from late") == "" and output("set later tyres 1 --kg 1") == ""
     _ = output("delete late")
     expect output("diff later") == """
       item           inherited              here
-      diesel  700 x 180.000 kg  950 x 180.000 kg
+      diesel  700 x 180.000 kg  950 x 180.000 kg  contested
       lime                none  40 x 1000.000 kg  held
-      tyres    8 x 2400.500 kg      1 x 1.000 kg
+      tyres    8 x 2400.500 kg      1 x 1.000 kg  contested
 
       """
   })
@@ -482,7 +483,52 @@ test "an adoption ends a hold in the receiver only where it changes the figures"
     expect held_items("late") == ["lime", "tyres"] and output("diff later").contains("lime")
 
     _ = output("adopt later")
-    expect held_items("late") == ["lime"]
+    expect held_items("late") == ["lime"] and contested_items("late") == ["diesel", "tyres"]
+  })
+}
+
+test "an adoption contests a sibling's own entry just when it changes that item to other figures"
+    with scenarios {
+  with_plans(() => {
+    (choice, contested) = each(
+      ("set late diesel 950", "diesel"),
+      ("set late diesel 700", ""),
+      ("set late diesel 700 --kg 181", "diesel"),
+      ("remove late diesel", "diesel"),
+      ("set late lime 45", "lime"),
+      ("remove late lime", ""),
+      ("set late tyres 9 --kg 2400.5", "tyres"),
+      ("set late rope 4 --kg 12.5", ""),
+    )
+    expect output("reset late diesel") == "" and output(choice) == ""
+    _ = output("adopt lean")
+    expect contested_items("late").join(" ") == contested
+    expect ["base", "lean", "leaner"].all(name => contested_items(name).is_empty())
+  })
+}
+
+test "marking a conflict is a shield step, even with nothing to hold" with scenarios {
+  with_plans(() => {
+    expect output("adopt late --brief").starts_with("shield lean\nfold base\nprune late\n\n")
+    expect contested_items("lean") == ["diesel"] and held_items("lean").is_empty()
+    expect behind_scenarios() == ["lean"]
+  })
+}
+
+test "lime that was raised on top of a hold doesn't come back, however the layers are folded"
+    with scenarios {
+  with_plans(() => {
+    expect output("reset late diesel") == "" and output("branch later --from late") == ""
+    expect output("set later lime 45") == ""
+    _ = output("adopt lean")
+    expect contested_items("later").is_empty()
+
+    (job, heir) = each(("adopt later", "late"), ("delete late", "later"))
+    _ = output(job)
+    expect output("reset {heir} diesel") == "" and output("reset {heir} tyres") == ""
+    expect contested_items(heir) == ["lime"]
+    expect run_command("adopt {heir}").exit_code == 1
+    expect not output("show base").contains("lime")
   })
 }
 
@@ -531,14 +577,17 @@ test "a scenario is behind while a held or contested entry differs from its pare
   })
 }
 
-test "a refused adoption counts the held entries that differ, and names the first" with scenarios {
+test "a refused adoption counts both kinds of entry that differ, and names the first"
+    with scenarios {
   with_plans(() => {
     // Salt is the last entry to be written, and the first in name order.
     expect output("set lean Salt 5 --kg 25") == ""
     _ = output("adopt lean")
     command = each("adopt late", "adopt late --dry-run")
-    expect_error(command, 1, behind_message("3 items (3 held, 0 contested)", "Salt"))
+    expect_error(command, 1, behind_message("4 items (3 held, 1 contested)", "Salt"))
     expect output("reset late Salt") == ""
+    expect_error(command, 1, behind_message("3 items (2 held, 1 contested)", "diesel"))
+    expect output("set late diesel 950") == ""
     expect_error(command, 1, behind_message("2 items (2 held, 0 contested)", "lime"))
 
     // Lime is still held, but adopting it would now change nothing.
@@ -549,7 +598,7 @@ test "a refused adoption counts the held entries that differ, and names the firs
   })
 }
 
-test "--overwrite adopts held entries too, and they become the receiver's own" with scenarios {
+test "--overwrite adopts held and contested entries too, as the receiver's own" with scenarios {
   with_plans(() => {
     _ = output("adopt lean")
     late = output("show late")
@@ -557,6 +606,7 @@ test "--overwrite adopts held entries too, and they become the receiver's own" w
 
     _ = output("adopt late --overwrite")
     expect output("show base") == late
+    expect contested_items("base").is_empty()
     expect held_items("base").is_empty() and held_items("lean") == ["diesel", "lime", "tyres"]
   })
 }

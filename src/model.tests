@@ -54,8 +54,15 @@ pub fn Request.input(self) -> Text {
 
 type Figures = absent | shipped(Count, Packing)
 
-// `held` says nothing about a good that has no entry.
-data Sheet { parent: Scenario?, entries: Map<Good, Figures> = Map(), held: Set<Good> = Set() }
+type Mark = own | held | contested
+
+// `marks` says nothing about a good that has no entry.
+data Sheet {
+  parent: Scenario?,
+  entries: Map<Good, Figures> = Map(),
+  marks: Map<Good, Mark> = Map(),
+}
+
 pub type Model { sheets: Map<Scenario, Sheet> }
 
 pub fn Model.new() -> Model {
@@ -71,10 +78,12 @@ fn Model.children(self, parent: Scenario) -> List<Scenario> {
   Scenario.all.filter(name => @sheets.get(name)?.parent == parent)
 }
 
-fn Model.has_entry(self, name: Scenario, good: Good) -> Bool { @sheets[name].entries.has(good) }
+fn Model.mark(self, name: Scenario, good: Good) -> Mark? {
+  if @sheets[name].entries.has(good) { @sheets[name].marks[good] } else { none }
+}
 
-fn Model.is_held(self, name: Scenario, good: Good) -> Bool {
-  @has_entry(name, good) and @sheets[name].held.has(good)
+fn Model.is_marked(self, name: Scenario, good: Good) -> Bool {
+  @mark(name, good) is some(:held | :contested)
 }
 
 fn Model.differs(self, name: Scenario, good: Good) -> Bool {
@@ -82,14 +91,13 @@ fn Model.differs(self, name: Scenario, good: Good) -> Bool {
 }
 
 fn Model.is_behind(self, name: Scenario) -> Bool {
-  Good.all.any(good => @is_held(name, good) and @differs(name, good))
+  Good.all.any(good => @is_marked(name, good) and @differs(name, good))
 }
 
-fn Model.write(edit self, name: Scenario, good: Good, figures: Figures, is_held: Bool = false) {
+fn Model.write(edit self, name: Scenario, good: Good, figures: Figures, mark: Mark = :own) {
   @sheets[name].entries.swap_remove(good)
-  @sheets[name].held.swap_remove(good)
   if @figures(name, good) != figures { @sheets[name].entries[good] = figures }
-  if is_held { @sheets[name].held.add(good) }
+  @sheets[name].marks[good] = mark
 }
 
 fn Model.set(edit self, name: Scenario, good: Good, count: Count, packing: Packing?) -> Bool {
@@ -104,9 +112,22 @@ fn Model.copy_cargo(
   name: Scenario,
   was: Model,
   source: Scenario,
-  is_held: fn(Good) -> Bool,
+  mark: fn(Good) -> Mark,
 ) {
-  for good in Good.all { @write(name, good, was.figures(source, good), is_held(good)) }
+  for good in Good.all { @write(name, good, was.figures(source, good), mark(good)) }
+}
+
+// Gives the children of `name` their cargo from `was` again, now that its own has changed.
+fn Model.keep_children(edit self, name: Scenario, was: Model) {
+  changed = Good.all.filter(good => @figures(name, good) != was.figures(name, good))
+  for child in was.children(name) {
+    // An entry that agrees with the new figures isn't kept, whatever its mark.
+    @copy_cargo(child, was, child, good => match was.mark(child, good) {
+      none => :held
+      some(:own) if changed.has(good) => :contested
+      some(mark) => mark
+    })
+  }
 }
 
 // Returns the model after a request, or none if that's refused.
@@ -147,15 +168,11 @@ pub fn Model.after(self, request: Request) -> Model? {
       if @is_behind(name) and not overwrite { return none }
 
       next.copy_cargo(parent, self, name, good => {
-        @is_held(parent, good) and @figures(parent, good) == @figures(name, good)
+        if @figures(parent, good) == @figures(name, good) { return @mark(parent, good) else :own }
+        if @is_marked(parent, good) { :contested } else { :own }
       })
 
-      // Any entry that a child gains is a shield.
-      for child in @children(parent) {
-        next.copy_cargo(child, self, child, good => {
-          @is_held(child, good) or not @has_entry(child, good)
-        })
-      }
+      next.keep_children(parent, self)
     }
     :delete(name) => {
       parent = try @sheets.get(name)?.parent
@@ -163,7 +180,8 @@ pub fn Model.after(self, request: Request) -> Model? {
       for child in @children(name) {
         next.sheets[child].parent = parent
         next.copy_cargo(child, self, child, good => {
-          @is_held(if @has_entry(child, good) { child } else { name }, good)
+          if @mark(child, good) == Mark.own and @is_marked(name, good) { return :contested }
+          @mark(child, good) else @mark(name, good) else :own
         })
       }
     }
@@ -210,7 +228,7 @@ pub fn Model.diff(self, name: Scenario) -> Text {
   for good in Good.all {
     here = @sheets[name].entries.get(good) else continue
     text.add("{good.name} {@figures(@sheets[name].parent, good).words()} {here.words()}")
-    text.add(if @is_held(name, good) { " held\n" } else { "\n" })
+    text.add(if @is_marked(name, good) { " {@sheets[name].marks[good].name}\n" } else { "\n" })
   }
 
   text

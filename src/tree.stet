@@ -135,6 +135,10 @@ pub spec fn Tree.is_own(self, name: Name, item: Item) -> Bool {
   @entry(name, item) is some(entry) and entry.kind is :own
 }
 
+pub spec fn Tree.is_unsettled(self, name: Name, item: Item) -> Bool {
+  @entry(name, item) is some(entry) and entry.kind is :held | :contested
+}
+
 // Whether the scenario has a held or contested entry that differs from what it inherits.
 pub spec fn Tree.lags(self, name: Name) -> Bool {
   @layers.get(name) is some(layer) and any item, entry in layer.entries {
