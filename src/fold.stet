@@ -6,12 +6,16 @@ import json { Json }
 import ./cargo { Item }
 import ./tree { Entry, Figures, Kind, Layer, Name, Refusal, Tree }
 
-pub type Job = adopt(Name) | delete(Name)
+// Whose figures an update keeps, where an entry is contested.
+pub type Keep = own | parent
+
+pub type Job = adopt(Name) | update(Name, keep: Keep?) | delete(Name)
 pub Job is Json { is_saved = true }
 
 pub type Action =
   | shield  // keeps a scenario's figures from a change beneath it, and marks those that conflict
   | fold    // merges the adopted layer into its parent
+  | update  // lets a scenario follow its parent, but for the entries that it keeps
   | prune   // removes entries that only repeat what's inherited
   | rebase  // moves a scenario off a layer that's being deleted, with the entries it needs from it
   | erase   // removes the deleted layer
@@ -21,15 +25,33 @@ pub data Step { action: Action, name: Name }
 // What a job did, or would do.
 pub data Outcome { before: Tree, steps: List<Step>, after: Tree }
 
+// Any scenario that has a parent can be adopted or deleted. It can be updated too, unless that
+// would have to settle a conflict and hasn't been told how.
+pub spec fn Job.is_possible(self, tree: Tree) -> Bool {
+  match self {
+    :adopt(name) | :delete(name) => tree.layers.get(name)?.parent is not none
+    :update(name, keep) => tree.layers.get(name) is some(layer)
+      and layer.parent is some(parent)
+      and (keep is not none or every item, entry in layer.entries {
+        entry.kind is not :contested or entry.figures == tree.resolved(parent, item)
+      })
+  }
+}
+
 // Fails if the job can't be done.
 pub fn Job.check(self, tree: Tree) {
-  // Any scenario that has a parent can be adopted or deleted.
-  claim match self {
-    :adopt(name) | :delete(name) => fails == (tree.layers.get(name)?.parent is none)
-  }
+  claim succeeds == @is_possible(tree)
 
   match self {
     :adopt(name) => _ = tree.parent(name)
+    :update(name, keep) => {
+      _ = tree.parent(name)
+      if keep is not none { return }
+      contested = tree.differing(name, :contested)
+      if contested.min() is some(first) {
+        fail Refusal.contested(name, count: contested.size, first: first)
+      }
+    }
     :delete(name) => {
       tree.check_has(name)
       if tree.layers[name].parent is none { fail Refusal.undeletable(name) }
@@ -40,12 +62,9 @@ pub fn Job.check(self, tree: Tree) {
 // Fails if the job can't be done, or would undo an earlier adoption without leave to overwrite it.
 // This is only for a new job: one that's been recorded is finished even if its scenario is behind.
 pub fn Job.check_new(self, tree: Tree, may_overwrite: Bool) {
-  // It's refused just when it has no parent, or would adopt a scenario that's behind.
-  claim match self {
-    :adopt(name) | :delete(name) => succeeds
-      == (tree.layers.get(name)?.parent is not none
-        and (self is :delete(_) or may_overwrite or not tree.lags(name)))
-  }
+  // It's refused just when it isn't possible, or would adopt a scenario that's behind.
+  claim succeeds
+    == (@is_possible(tree) and not (self is :adopt(name) and tree.lags(name) and not may_overwrite))
 
   // So the receiver has nothing to take from the adopted scenario but a planner's own entries.
   claim if succeeds and self is :adopt(chosen) and not may_overwrite {
@@ -70,6 +89,8 @@ pub spec fn Job.allows(self, was: Tree, stage: Tree) -> Bool {
     :adopt(chosen) => was.layers.get(chosen)?.parent is some(receiver)
       and stage.keeps_others(was, receiver)
       and (stage.matches(receiver, was, receiver) or stage.matches(receiver, was, chosen))
+    :update(name, keep) => stage.keeps_others(was, name)
+      and (stage.matches(name, was, name) or has_updated_figures(stage, was, name, keep))
     :delete(doomed) => stage.keeps_others(was, doomed)
       and (not stage.layers.has(doomed) or stage.matches(doomed, was, doomed))
   }
@@ -78,18 +99,22 @@ pub spec fn Job.allows(self, was: Tree, stage: Tree) -> Bool {
 // Calls `save` after each step, with the whole tree as that step left it.
 pub fn Job.run<E>(self, edit tree: Tree, save: fn(Tree, Step) fails E) {
   // At every step, the other scenarios have exactly their old figures, and the one that receives an
-  // adoption has either all of its old figures or all of the adopted ones.
+  // adoption or is updated has either all of its old figures or all of its new ones.
   claim before hand_over(stage, _, _) { @allows(old tree, stage) }
 
-  // No scenario ever regains an item, except the receiver, from an adopted scenario that ships it.
+  // No scenario ever regains an item, except the receiver, from an adopted scenario that ships it,
+  // and an updated one, from its parent, where its removal was held or contested.
   claim before hand_over(stage, _, _) {
     every name: Name {
       every item: Item {
         if (old tree).resolved(name, item) is :removed
             and stage.resolved(name, item) is :carried(_) {
-          self is :adopt(chosen)
-            and (old tree).layers.get(chosen)?.parent == name
-            and (old tree).resolved(chosen, item) is :carried(_)
+          match self {
+            :adopt(chosen) => (old tree).layers.get(chosen)?.parent == name
+              and (old tree).resolved(chosen, item) is :carried(_)
+            :update(updated, _) => updated == name and (old tree).is_unsettled(name, item)
+            :delete(_) => false
+          }
         }
       }
     }
@@ -100,17 +125,15 @@ pub fn Job.run<E>(self, edit tree: Tree, save: fn(Tree, Step) fails E) {
   claim before hand_over(stage, step, _) { follows_last_stage(stage, step.name, old tree) }
   claim if succeeds { is_last_stage(tree, old tree) }
 
-  // It fails only if the scenario has no parent or a save fails, and it never hides a failed save.
-  claim match self {
-    :adopt(name) | :delete(name) =>
-      fails == ((old tree).layers.get(name)?.parent is none or hand_over failed _)
-  }
+  // It fails only if it isn't possible or a save fails, and it never hides a failed save.
+  claim fails == (not @is_possible(old tree) or hand_over failed _)
 
   // A job that ends has done its work.
   claim if succeeds {
     @allows(old tree, tree) and match self {
       :adopt(chosen) => (old tree).layers.get(chosen)?.parent is some(receiver)
         and tree.matches(receiver, old tree, chosen)
+      :update(name, keep) => has_updated_figures(tree, old tree, name, keep) and not tree.lags(name)
       :delete(doomed) => not tree.has(doomed)
     }
   }
@@ -119,16 +142,19 @@ pub fn Job.run<E>(self, edit tree: Tree, save: fn(Tree, Step) fails E) {
   claim if succeeds {
     match self {
       :adopt(chosen) => has_adoption_marks(tree, old tree, chosen)
+      :update(name, _) => has_update_marks(tree, old tree, name)
       :delete(doomed) => has_deletion_marks(tree, old tree, doomed)
     }
   }
 
-  // It leaves no redundant entry in the receiver or its children, or in a child that it moves.
+  // It leaves no redundant entry in the scenario that it changes or that one's children, or in a
+  // child that it moves.
   claim if succeeds {
     match self {
       :adopt(chosen) => (old tree).layers.get(chosen)?.parent is some(receiver)
         and tree.is_pruned(receiver)
         and has_pruned_children(tree, old tree, receiver)
+      :update(name, _) => tree.is_pruned(name) and has_pruned_children(tree, old tree, name)
       :delete(doomed) => has_pruned_children(tree, old tree, doomed)
     }
   }
@@ -136,6 +162,7 @@ pub fn Job.run<E>(self, edit tree: Tree, save: fn(Tree, Step) fails E) {
   @check(tree)
   match self {
     :adopt(name) => adopt(edit tree, name, save)
+    :update(name, keep) => update(edit tree, name, keep, save)
     :delete(name) => delete(edit tree, name, save)
   }
 }
@@ -145,9 +172,7 @@ pub fn Job.rehearse(self, take before: Tree) -> Outcome {
   // Where no save can fail or hang, a valid job always gets to its end.
   claim terminates
   claim never panics
-  claim match self {
-    :adopt(name) | :delete(name) => fails == ((old before).layers.get(name)?.parent is none)
-  }
+  claim succeeds == @is_possible(old before)
 
   var after = copy before, steps = List<Step>()
   @run(edit after, (_, step) => steps.push(step))
@@ -174,6 +199,27 @@ fn adopt<E>(edit tree: Tree, chosen: Name, save: fn(Tree, Step) fails E) {
   folded = pruned(tree, merged(tree.layers[receiver], adopted_entries(tree, chosen)))
   prove every item: Item { tree.through(folded, item) == tree.resolved(chosen, item) }
   change_figures(edit tree, Step { action: :fold, name: receiver }, folded, save)
+}
+
+// Lets `name` follow its parent, but for the entries that it keeps, and changes nobody else's
+// figures.
+fn update<E>(edit tree: Tree, name: Name, keep: Keep?, save: fn(Tree, Step) fails E) {
+  proved require Job.update(name, keep).is_possible(tree)
+  claim before hand_over(stage, _, _) { Job.update(name, keep).allows(old tree, stage) }
+  claim fails == (hand_over failed _)
+  claim before hand_over(stage, step, _) { follows_last_stage(stage, step.name, old tree) }
+  claim if succeeds { is_last_stage(tree, old tree) }
+  claim if succeeds {
+    tree.keeps_others(old tree, name)
+      and has_updated_figures(tree, old tree, name, keep)
+      and tree.is_pruned(name)
+      and has_pruned_children(tree, old tree, name)
+  }
+
+  claim if succeeds { has_update_marks(tree, old tree, name) }
+
+  updated = pruned(tree, kept_entries(tree.layers[name], keep))
+  change_figures(edit tree, Step { action: :update, name }, updated, save)
 }
 
 // Gives the step's scenario a new layer, whose figures may differ, and changes nobody else's. Its
@@ -449,6 +495,28 @@ spec fn has_adoption_marks(tree: Tree, was: Tree, chosen: Name) -> Bool {
     }
 }
 
+// Whether `name` has the figures that a planner chose for it, but for contested ones if it was to
+// keep its parent's, and has its parent's for every other item.
+spec fn has_updated_figures(tree: Tree, was: Tree, name: Name, keep: Keep?) -> Bool {
+  tree.layers.has(name) and was.layers.get(name)?.parent is some(parent) and every item: Item {
+    tree.resolved(name, item) == match was.entry(name, item)?.kind {
+      some(:own) => was.resolved(name, item)
+      some(:contested) if keep != Keep.parent => was.resolved(name, item)
+      else => was.resolved(parent, item)
+    }
+  }
+}
+
+// Whether `name` has only own entries, each of which a planner had chosen, and the other scenarios'
+// entries have only been shielded.
+spec fn has_update_marks(tree: Tree, was: Tree, name: Name) -> Bool {
+  has_shield_marks(tree, was, name) and every item: Item {
+    if tree.entry(name, item) is some(entry) {
+      entry.kind is :own and was.entry(name, item)?.kind is some(:own | :contested)
+    }
+  }
+}
+
 // Whether each entry is as it was, or is handed to a child just as `doomed` had it, but for a
 // child's own entry for an item that was unsettled in `doomed`, which is contested.
 spec fn has_deletion_marks(tree: Tree, was: Tree, doomed: Name) -> Bool {
@@ -554,6 +622,17 @@ fn adopted_entries(tree: Tree, chosen: Name) -> Layer {
   var layer = pruned(tree, tree.layers[chosen])
   for _, edit entry in layer.entries { entry.kind = :own }
   layer
+}
+
+// Returns the entries that an update keeps, each as a planner's own.
+fn kept_entries(layer: Layer, keep: Keep?) -> Layer {
+  entries = layer.entries.filter((_, entry) => {
+    entry.kind is :own or (entry.kind is :contested and keep == Keep.own)
+  })
+
+  var kept = Layer { parent: layer.parent, entries }
+  for _, edit entry in kept.entries { entry.kind = :own }
+  kept
 }
 
 // Returns one layer that says what the two say together. Removals are kept like any other entry,

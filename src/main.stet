@@ -4,7 +4,7 @@ import io
 import system
 import ./cargo { Item, Kilograms, Quantity }
 import ./edits
-import ./fold { Job }
+import ./fold { Job, Keep }
 import ./report
 import ./sheet
 import ./store
@@ -35,6 +35,7 @@ type Command =
   | diff(scenario: Name)  // print the entries in its layer
   | list  // print a line for each scenario
   | adopt(scenario: Name, Reporting, Adopting)  // merge a scenario into its parent
+  | update(scenario: Name, Reporting, Updating)  // let held items follow the parent again
   | delete(scenario: Name, Reporting)  // delete a scenario, and keep those on top of it
 
 data Branch {
@@ -54,10 +55,15 @@ data Adopting {
   overwrite: Bool,  // adopt one that's behind, though that undoes an earlier adoption
 }
 
+data Updating {
+  keep: Keep?,  // whose figures to keep for every contested item
+}
+
 Options is cli.Cli { store as "-s --store DIR", command as "COMMAND" }
 Branch is cli.Cli { from as "--from SCENARIO" }
 Weight is cli.Cli { kg as "--kg KG" }
 Reporting is cli.Cli { dry_run as "-n --dry-run" }
+Updating is cli.Cli { keep as "--keep" }
 
 data LostOutput { cause: io.Error }
 
@@ -80,6 +86,8 @@ fn run(folder: Path, command: Command) {
     match command {
       :adopt(name, reporting, adopting) =>
         job == :adopt(name) and not reporting.dry_run and may_overwrite == adopting.overwrite
+      :update(name, reporting, updating) =>
+        job == :update(name, updating.keep) and not reporting.dry_run
       :delete(name, reporting) => job == :delete(name) and not reporting.dry_run
       else => false
     }
@@ -115,6 +123,8 @@ fn run(folder: Path, command: Command) {
     :list => print(report.overview(store.read(folder)))
     :adopt(name, reporting, adopting) =>
       run_job(folder, :adopt(name), reporting, may_overwrite: adopting.overwrite)
+    :update(name, reporting, updating) =>
+      run_job(folder, :update(name, updating.keep), reporting, may_overwrite: false)
     :delete(name, reporting) => run_job(folder, :delete(name), reporting, may_overwrite: false)
   }
 }

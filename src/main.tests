@@ -683,6 +683,210 @@ test "a store from before there were holds goes through the owner's example" wit
   })
 }
 
+test "two plans are combined as in the owner's example" with scenarios {
+  with_empty_machine(() => {
+    for (name, layer) in [
+      (
+        "base",
+        `{"entries":{"diesel":{"carried":{"quantity":900,"unit_kg":180.000}},"lime":{"carried":{"quantity":40,"unit_kg":1000.000}}}}`,
+      ),
+      (
+        "lean",
+        `{"parent":"base","entries":{"diesel":{"carried":{"quantity":700,"unit_kg":180.000}},"lime":"removed","tyres":{"carried":{"quantity":8,"unit_kg":2400.500}}}}`,
+      ),
+      (
+        "late",
+        `{"parent":"base","entries":{"diesel":{"carried":{"quantity":950,"unit_kg":180.000}},"rope":{"carried":{"quantity":4,"unit_kg":12.500}}}}`,
+      ),
+      (
+        "later",
+        `{"parent":"late","entries":{"lime":{"carried":{"quantity":45,"unit_kg":1000.000}}}}`,
+      ),
+      ("wet", `{"parent":"base","entries":{}}`),
+      (
+        "wetter",
+        `{"parent":"wet","entries":{"diesel":{"carried":{"quantity":1000,"unit_kg":180.000}}}}`,
+      ),
+    ] {
+      write_file("plans/scenarios/{name}.json", "{layer}\n")
+    }
+
+    expect output("adopt lean --brief") == """
+      shield late
+      shield wet
+      fold base
+      prune lean
+
+      scenario   kg before    kg after  figures
+      base      202000.000  145204.000  changed
+      late      211050.000  211050.000  unchanged
+      later     216050.000  216050.000  unchanged
+      lean      145204.000  145204.000  unchanged
+      wet       202000.000  202000.000  unchanged
+      wetter    220000.000  220000.000  unchanged
+
+      """
+    expect output("diff late") == """
+      item           inherited              here
+      diesel  700 x 180.000 kg  950 x 180.000 kg  contested
+      lime                none  40 x 1000.000 kg  held
+      rope                none     4 x 12.500 kg
+      tyres    8 x 2400.500 kg              none  held
+
+      """
+    expect_error("update late --brief", 1, contested_message("1 item", "diesel"))
+    expect output("update late --keep parent --dry-run --brief") == """
+      dry run: nothing is saved
+
+      shield later
+      update late
+
+      scenario   kg before    kg after  figures
+      base      145204.000  145204.000  unchanged
+      late      211050.000  145254.000  changed
+      later     216050.000  216050.000  unchanged
+      lean      145204.000  145204.000  unchanged
+      wet       202000.000  202000.000  unchanged
+      wetter    220000.000  220000.000  unchanged
+
+      """
+    expect output("update late --keep own --brief") == """
+      shield later
+      update late
+
+      scenario   kg before    kg after  figures
+      base      145204.000  145204.000  unchanged
+      late      211050.000  190254.000  changed
+      later     216050.000  216050.000  unchanged
+      lean      145204.000  145204.000  unchanged
+      wet       202000.000  202000.000  unchanged
+      wetter    220000.000  220000.000  unchanged
+
+      """
+    expect output("list") == """
+      scenario  parent  entries  items    total kg
+      base      -             2      2  145204.000
+      late      base          2      3  190254.000
+      later     late          2      3  216050.000  behind
+      lean      base          0      2  145204.000
+      wet       base          3      2  202000.000  behind
+      wetter    wet           1      2  220000.000
+
+      """
+    expect output("delete wet --brief") == """
+      rebase wetter
+      erase wet
+
+      scenario   kg before    kg after  figures
+      base      145204.000  145204.000  unchanged
+      late      190254.000  190254.000  unchanged
+      later     216050.000  216050.000  unchanged
+      lean      145204.000  145204.000  unchanged
+      wet       202000.000           -  deleted
+      wetter    220000.000  220000.000  unchanged
+
+      """
+    expect output("diff wetter") == """
+      item           inherited               here
+      diesel  700 x 180.000 kg  1000 x 180.000 kg  contested
+      lime                none   40 x 1000.000 kg  held
+      tyres    8 x 2400.500 kg               none  held
+
+      """
+  })
+}
+
+fn contested_message(count: Str, first: Str) -> Text {
+  "late is contested on {count}, starting with {first}. "
+    + "Settle each by an edit, or all at once with --keep own or --keep parent"
+}
+
+test "a refused update counts the contested entries that differ, and changes nothing"
+    with scenarios {
+  with_plans(() => {
+    // Salt is the last entry to be written, and the first in name order.
+    expect output("set lean Salt 5 --kg 25") == "" and output("set late Salt 6 --kg 25") == ""
+    _ = output("adopt lean")
+    command = each("update late", "update late --dry-run")
+    was = saved_files("plans")
+    expect_error(command, 1, contested_message("2 items", "Salt"))
+    expect saved_files("plans") == was
+
+    // Salt is still contested, but no longer differs.
+    expect output("set base Salt 6") == ""
+    expect_error(command, 1, contested_message("1 item", "diesel"))
+    expect output("set late diesel 950") == ""
+    _ = output(command)
+  })
+}
+
+test "an update follows the parent where it held, and keeps the side that I name" with scenarios {
+  with_plans(() => {
+    expect output("set late rope 4 --kg 12.5") == ""
+    _ = output("adopt lean")
+    (side, diesel) = each(("own", "diesel 700 x 180.000 kg 950 x 180.000 kg\n"), ("parent", ""))
+    expect output("update late --keep {side}").starts_with("update late\n\n")
+    expect single_spaced(output("diff late"))
+      == "item inherited here\n{diesel}rope none 4 x 12.500 kg\n"
+    expect behind_scenarios().is_empty()
+
+    for option in ["", "--keep own", "--keep parent"] {
+      expect output("update late {option}").starts_with("nothing to do\n")
+    }
+
+    _ = output("adopt late")
+    expect not output("show base").contains("lime") and output("show base").contains("rope")
+  })
+}
+
+// Leaves late behind, with a child that inherits everything, one that chose other figures for lime,
+// and one that chose those which an update will bring.
+fn make_late_behind() {
+  for command in [
+    "branch later --from late",
+    "set later lime 45",
+    "branch latest --from late",
+    "branch early --from late",
+    "remove early lime",
+  ] {
+    expect output(command) == ""
+  }
+
+  _ = output("adopt lean")
+}
+
+test "an update shields the scenario's children first, and prunes them last" with scenarios {
+  with_plans(() => {
+    make_late_behind()
+    others = ["base", "early", "later", "latest", "lean", "leaner"]
+    was = others.map(name => output("show {name}"))
+    expect output("update late --keep own")
+      .starts_with("shield early\nshield later\nshield latest\nupdate late\nprune early\n\n")
+
+    expect others.map(name => output("show {name}")) == was
+    children = ["early", "later", "latest"]
+    expect children.map(name => held_items(name).join(" ")) == ["tyres", "tyres", "lime tyres"]
+    expect children.map(name => contested_items(name).join(" ")) == ["", "lime", ""]
+  })
+}
+
+test "--keep takes only own or parent, and only for an update" with scenarios {
+  with_plans(() => {
+    ran = run_command(
+      each(
+        "update late --keep both",
+        "update late --keep Own",
+        "update late --keep par",
+        "update late --keep=",
+        "update late --keep",
+        "update late --overwrite",
+        "adopt late --keep own",
+      )
+    )
+    expect (ran.exit_code, ran.stdout) == (2, "")
+  })
+}
+
 test "a deletion changes no other figures" with scenarios {
   with_plans(() => {
     was = ["base", "late", "leaner"].map(name => output("show {name}"))
@@ -814,6 +1018,8 @@ test "a refused job isn't recorded" with scenarios {
     expect_error("adopt base", 1, "base has no parent")
     expect_error("delete base", 1, "base is the bottom layer, so it can't be deleted")
     expect_error("adopt nil", 1, "there's no scenario named nil")
+    expect_error("update base", 1, "base has no parent")
+    expect_error("update nil --keep own", 1, "there's no scenario named nil")
     expect_error("delete nil", 1, "there's no scenario named nil")
     expect read_file("plans/pending.json") is none
   })

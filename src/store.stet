@@ -1,10 +1,10 @@
 // Keeps the scenarios in a folder, with a file for each layer: STORE/scenarios/NAME.json.
 // A file is only ever replaced whole, by a rename, and is synced before the next one is touched.
 //
-// An adoption or a deletion changes several files. It's first recorded in STORE/pending.json, and
-// counts as done from that moment. If it's cut off, a reader takes its remaining steps in memory,
-// and the next writer takes them on the disk. Figures would be right without that record, but an
-// abandoned shield would stop a branch from following later edits of its parent.
+// An adoption, update or deletion changes several files. It's first recorded in STORE/pending.json,
+// and counts as done from that moment. If it's cut off, a reader takes its remaining steps in
+// memory, and the next writer takes them on the disk. Figures would be right without that record,
+// but an abandoned shield would stop a branch from following later edits of its parent.
 import file_changes
 import io
 import json
@@ -71,7 +71,7 @@ pub fn change_layer<E>(folder: Path, name: Name, change: fn(edit Tree) fails E) 
   if is_new { save_new_layer(folder, name, layer) } else { save_layer(folder, name, layer) }
 }
 
-// Adopts or deletes a scenario.
+// Adopts, updates or deletes a scenario.
 pub fn carry_out(folder: Path, job: Job, may_overwrite: Bool) -> Outcome {
   // One job's record never replaces that of another, which would then never be finished.
   claim before record(_, _) { is_nothing_pending() }

@@ -67,6 +67,7 @@ pub type Refusal =
   | nothing_to_remove(Name, Item)
   | no_weight(Name, Item)
   | behind(Name, held: Size, contested: Size, first: Item)
+  | contested(Name, count: Size, first: Item)
 
 pub Refusal is Shown {
   fn text(self) -> Text {
@@ -85,6 +86,9 @@ pub Refusal is Shown {
           + "so it would undo an earlier adoption. Use `update` or `reset` to follow the parent, "
           + "or --overwrite to adopt those figures too"
       }
+      :contested(name, count, first) =>
+        "{name} is contested on {count_of_items(count)}, starting with {first}. "
+          + "Settle each by an edit, or all at once with --keep own or --keep parent"
     }
   }
 }
