@@ -151,6 +151,54 @@ test "an adoption agrees with the model at every step, and can resume from each"
   }
 }
 
+test "an update agrees with the model at every step, and can resume from each" (
+  sketches: Sketches,
+  pick: u8,
+  keep: Keep?,
+) {
+  updated = 1 + Int(pick) % (sketches.size - 1)
+  name = name_at(updated)
+
+  // The model forgets the mentions that nobody chose, and contested ones unless they're kept.
+  var expected = copy sketches
+  for item, kind in sketches[updated].kinds {
+    if kind is :held or (kind is :contested and keep == Keep.parent) {
+      expected[updated].mentions[item] = :silent
+    }
+  }
+
+  var without_contested = copy expected
+  for item, kind in sketches[updated].kinds {
+    if kind is :contested { without_contested[updated].mentions[item] = :silent }
+  }
+
+  job = Job.update(name, keep)
+  var tree = build(sketches), stages: List<Tree> = [build(sketches)]
+  if keep is none and model_cargo(expected, updated) != model_cargo(without_contested, updated) {
+    expect job.run(edit tree, (stage, _) => stages.push(stage)) fails Refusal.contested(_, _, _)
+    expect stages == [tree]
+    return
+  }
+
+  job.run(edit tree, (stage, _) => stages.push(stage))
+  expect stages.last() == tree
+  expect tree.cargo(name) == model_cargo(expected, updated)
+  expect tree.layers[name].entries.all((_, entry) => entry.kind is :own)
+  for pruned_name in tree.children(name) + [name] { expect has_only_differences(tree, pruned_name) }
+
+  for stage in stages {
+    for index in 0..sketches.size {
+      seen = stage.cargo(name_at(index))
+      expect seen == model_cargo(sketches, index)
+        or (index == updated and seen == model_cargo(expected, updated))
+    }
+
+    var resumed = copy stage
+    job.run(edit resumed, (_, _) => {})
+    expect resumed == tree
+  }
+}
+
 test "a deletion agrees with the model at every step, and can resume from each" (
   sketches: Sketches,
   pick: u8,

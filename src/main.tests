@@ -4,7 +4,7 @@ import server/scenarios {
   CommandResult, HostProcess, check_all_or_nothing, check_concurrent, main_host, power_loss,
   read_file, remove_file, run_command, set_disk_fault, start_command, wait, write_file,
 }
-import ./model { Good, Model, Request, Scenario }
+import ./model { Good, Model, Request, Scenario, Side }
 
 // Runs a command that has to succeed, and returns what it prints.
 fn output(command: Str) -> Text {
@@ -1316,18 +1316,31 @@ const opening: List<Request> = [
   :remove(:b, :lime),
 ]
 
+// After the opening, this leaves a with a contested entry and a held one, each with an own entry of
+// b's on top of it. Few generated runs would get that far by themselves.
+const conflict: List<Request> = [
+  :set(:b, :diesel, 2, :tote),
+  :set(:d, :diesel, 0, :bag),
+  :set(:d, :lime, 2, :sack),
+  :adopt(:d, overwrite: false),
+]
+
+fn lead_in(has_conflict: Bool) -> List<Request> {
+  if has_conflict { opening + conflict } else { opening }
+}
+
 type Requests = List<Request> where it.size <= 24
 
 test "every command agrees with a plain model" (requests: Requests) with scenarios {
   with_empty_machine(() => {
     expect output("init") == ""
     var plain = Model.new()
-    for request in opening + requests {
+    for request in lead_in(each(false, true)) + requests {
       ran = run_command(request.arguments(), input: request.input())
       next = plain.after(request)
       expect ran.exit_code == if next is none { 1 } else { 0 }
       if next is some(changed) {
-        if request is :adopt(_, _) | :delete(_) {
+        if request is :adopt(_, _) | :update(_, _) | :delete(_) {
           (_, report) = ran.stdout.cut_text("\n\n")
           expect single_spaced(report else "") == plain.report(changed)
         }
@@ -1351,14 +1364,17 @@ fn shown(name: Scenario, good: Good) -> Text {
   lines.first_where(line => line.starts_with(good.name)) else ""
 }
 
-// This knows nothing of shields or holds. It only notes the figures that planners ask for, which go
-// with a layer when that's folded into another.
-test "an adoption changes a figure only to one that a planner chose" (requests: Requests)
-    with scenarios {
+// This knows nothing of shields or holds, or of why an entry is contested. It only notes the
+// figures that planners ask for, which go with a layer when that's folded into another. Once `diff`
+// has shown a choice as contested, it doesn't count until a planner settles it.
+test "an adoption changes a figure only to one that a planner chose, and nobody contests" (
+  requests: Requests,
+) with scenarios {
   with_empty_machine(() => {
     expect output("init") == ""
     var parents = Map<Scenario, Scenario>(), chosen = Set<(Scenario, Good, Text)>()
-    for request in opening
+    var contested = Set<(Scenario, Good)>()
+    for request in lead_in(each(false, true))
         + requests
         + Scenario.all.map(name => Request.adopt(name, overwrite: false)) {
       receiver = if request is :adopt(name, _) { parents.get(name) } else { none }
@@ -1381,6 +1397,11 @@ test "an adoption changes a figure only to one that a planner chose" (requests: 
 
           chosen.retain(choice => choice.0 != name)
         }
+        :update(name, keep) => for good in Good.all {
+          if keep == Side.own and contested.has((name, good)) {
+            chosen.add((name, good, shown(name, good)))
+          }
+        }
         :delete(name) => {
           heirs = Scenario.all.filter(child => parents.get(child) == name)
           for heir in heirs { parents[heir] = parents[name] }
@@ -1391,6 +1412,18 @@ test "an adoption changes a figure only to one that a planner chose" (requests: 
           parents.swap_remove(name)
           chosen.retain(choice => choice.0 != name)
         }
+      }
+
+      if request is :adopt(_, _) | :update(_, _) | :delete(_) {
+        contested = Set()
+        for name, _ in parents {
+          items = contested_items(name.name)
+          for good in Good.all {
+            if items.has(good.name) { contested.add((name, good)) }
+          }
+        }
+
+        chosen.retain(choice => not contested.has((choice.0, choice.1)))
       }
     }
   })

@@ -17,6 +17,8 @@ pub table Packing | kg: Str    | grams: Int {
 pub data Row { good: Good, count: Count?, packing: Packing? }
 pub type Rows = List<Row> where it.size <= 3
 
+pub type Side = own | parent
+
 pub type Request =
   | branch(Scenario, from: Scenario)
   | set(Scenario, Good, Count, Packing?)
@@ -24,6 +26,7 @@ pub type Request =
   | reset(Scenario, Good)
   | load(Scenario, Rows)
   | adopt(Scenario, overwrite: Bool)
+  | update(Scenario, keep: Side?)
   | delete(Scenario)
 
 pub fn Request.arguments(self) -> Text {
@@ -37,6 +40,8 @@ pub fn Request.arguments(self) -> Text {
     :load(name, _) => "load {name.name} -"
     :adopt(name, false) => "adopt {name.name}"
     :adopt(name, true) => "adopt {name.name} --overwrite"
+    :update(name, none) => "update {name.name}"
+    :update(name, some(side)) => "update {name.name} --keep {side.name}"
     :delete(name) => "delete {name.name}"
   }
 }
@@ -173,6 +178,20 @@ pub fn Model.after(self, request: Request) -> Model? {
       })
 
       next.keep_children(parent, self)
+    }
+    :update(name, keep) => {
+      parent = try @sheets.get(name)?.parent
+      for good in Good.all {
+        follows = match (@mark(name, good), keep) {
+          (some(:own), _) | (some(:contested), some(:own)) => false
+          (some(:contested), none) if @differs(name, good) => return none
+          else => true
+        }
+
+        next.write(name, good, @figures(if follows { parent } else { name }, good))
+      }
+
+      next.keep_children(name, self)
     }
     :delete(name) => {
       parent = try @sheets.get(name)?.parent
