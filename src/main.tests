@@ -363,6 +363,7 @@ test "no command passes over a file that it can't read, or writes beside one" wi
       "list",
       "set late lime 1",
       "adopt lean",
+      "update lean",
       "delete lean",
       "adopt lean --dry-run",
     ] {
@@ -1076,6 +1077,15 @@ test "whatever fails, an adoption that overwrites is made whole or not at all" w
   })
 }
 
+test "whatever fails, an update is made whole or not at all" with scenarios {
+  with_plans(() => {
+    make_late_behind()
+    check_all_or_nothing("update late --keep {each("own", "parent")}", reads: [
+      "list", "show late", "diff late", "diff early", "diff later", "diff latest",
+    ])
+  })
+}
+
 test "whatever fails, a deletion is made whole or not at all" with scenarios {
   with_plans(() => {
     expect output("branch leanest --from lean") == ""
@@ -1128,6 +1138,8 @@ test "every command that follows a recorded job acts as if that had been finishe
       "adopt late --overwrite",
       "adopt lean",
       "adopt leaner",
+      "update late",
+      "update late --keep parent",
       "delete late",
       "delete lean",
     ] {
@@ -1140,6 +1152,8 @@ test "every command that follows a recorded job acts as if that had been finishe
         "adopt late --overwrite",
         "adopt lean",
         "adopt leaner",
+        "update late",
+        "update late --keep own",
         "delete late",
         "delete lean",
         "branch lean",
@@ -1149,6 +1163,20 @@ test "every command that follows a recorded job acts as if that had been finishe
         "reset leaner diesel",
       )
     )
+  })
+}
+
+test "a recorded update is finished with the side that it was told to keep" with scenarios {
+  with_plans(() => {
+    make_plans("twin")
+    for folder in ["plans", "twin"] { _ = output("--store {folder} adopt lean") }
+    side = each("own", "parent")
+    write_file("plans/pending.json", `{"update":["late","SIDE"]}`.replace("SIDE", side))
+    _ = output("--store twin update late --keep {side}")
+
+    for command in ["list", "diff late", "adopt late --dry-run", "update late"] {
+      expect_as_on_twin(command)
+    }
   })
 }
 
@@ -1213,6 +1241,18 @@ test "a job is refused whole if it can't save one of its files, and is otherwise
       expect ran == unhindered and output("list") == output("--store twin list")
       expect read_file("plans/pending.json") is none
     }
+  })
+}
+
+test "an update is refused whole if it can't save one of its files" with scenarios {
+  with_plans(() => {
+    make_late_behind()
+    name = each("early", "later", "late")
+    file_details.chmod("plans/scenarios/{name}.json", 0o444)
+    was = output("list")
+    _ = output("update late --keep own --dry-run")
+    expect_error("update late --keep own", 3, "plans/scenarios/{name}.json: access is denied")
+    expect output("list") == was and read_file("plans/pending.json") is none
   })
 }
 
@@ -1298,6 +1338,15 @@ test "two commands at once act as if one ran after the other" (
   second: Concurrent,
 ) with scenarios {
   with_plans(() => check_concurrent(first.arguments, second.arguments, reads: reads))
+}
+
+test "an update and another command at once act as if one ran after the other" with scenarios {
+  with_plans(() => {
+    make_late_behind()
+    other =
+      each("update late --keep parent", "adopt late", "adopt later", "set late lime 40", "list")
+    check_concurrent("update late --keep own", other, reads: ["list", "diff late", "diff later"])
+  })
 }
 
 fn single_spaced(text: Str) -> Text {

@@ -35,6 +35,22 @@ test "a job is refused just when a layer that it writes would be too large" {
   expect check_fits("plans", tree, job, largest - 1) fails io.Error { reason: :too_large, .. }
 }
 
+test "an update is refused just when a child that it shields would be too large" {
+  var tree = Tree.empty()
+  tree.add(base, layer_of(none, "a", 1))
+  tree.add("mid", layer_of(base, "b", each(1, 500)))
+  tree.add("top", layer_of("mid", "c", each(0, 500)))
+
+  job = Job.update("mid", :parent)
+  largest = json.encode(job.rehearse(tree).after.layers["top"]).size + 1
+  expect check_fits("plans", tree, job, largest) succeeds
+  expect check_fits("plans", tree, job, largest - 1) fails io.Error { reason: :too_large, .. }
+}
+
+test "a job's record reads back as it was saved" (job: Job) {
+  expect json.decode_saved<Job>(json.encode(job)) == job
+}
+
 test "a layer's file is within its bound" (layer: Layer) {
   expect encode("plans", base, layer, json.max_size).size <= size_bound(layer)
 }

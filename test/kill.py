@@ -33,8 +33,12 @@ set leaner diesel 900
 branch side
 branch salty
 set salty salt 6
+set salty lime 35
+set late salt 7
+set plain lime 40
 adopt salty
 reset side salt
+reset side lime
 """
 
 
@@ -55,7 +59,8 @@ def figures(store):
         inherited = resolve(layer["parent"]) if "parent" in layer else {}
         entries = dict(inherited)
         for item, entry in layer["entries"].items():
-            entries[item] = entry["held"] if "held" in entry else entry
+            kind = next((kind for kind in ["held", "contested"] if kind in entry), None)
+            entries[item] = entry[kind] if kind else entry
         return {item: entry for item, entry in entries.items() if entry != "removed"}
 
     return {name: resolve(name) for name in saved}
@@ -115,8 +120,11 @@ for line in SETUP.splitlines():
     run("start", line)
 before = figures("start")
 assert "held" in layers("start")["mid"]["entries"]["salt"]
+assert "contested" in layers("start")["mid"]["entries"]["lime"]
 
 kill_everywhere("adopt lean", {**before, "mid": before["lean"]})
 kill_everywhere("adopt mid --overwrite", {**before, "base": before["mid"]})
+kill_everywhere("update mid --keep own", {**before, "mid": {**before["base"], "lime": before["mid"]["lime"]}})
+kill_everywhere("update mid --keep parent", {**before, "mid": before["base"]})
 kill_everywhere("delete mid", without(before, "mid"))
 kill_everywhere("remove side salt", {**before, "side": without(before["side"], "salt")})

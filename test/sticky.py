@@ -94,7 +94,9 @@ SHARINGS = [  # the folders' mode and owner, whether I'm privileged, and whether
 ]
 SUBSETS = [subset for size in range(5) for subset in itertools.combinations(LAYERS, size)]
 
-for job in (f"{verb} {name}" for verb in ["adopt", "delete"] for name in LAYERS):
+
+def try_every_sharing(job):
+    before = files("start")
     unhindered = run(fresh_copy("twin"), job)
     after = files("twin")
     needed = {pathlib.Path(file).stem for file in before if after.get(file) != before[file]}
@@ -108,3 +110,11 @@ for job in (f"{verb} {name}" for verb in ["adopt", "delete"] for name in LAYERS)
         else:
             assert ran[:2] == (3, "") and ran[2].endswith("access is denied\n"), case
             assert files(store) == before, case
+
+
+for verb, name in itertools.product(["adopt", "delete"], LAYERS):
+    try_every_sharing(f"{verb} {name}")
+
+# This leaves lean behind, so that its update has to shield leaner.
+assert run("start", "adopt late")[0] == 0
+try_every_sharing("update lean")
