@@ -219,6 +219,10 @@ fn update<E>(edit tree: Tree, name: Name, keep: Keep?, save: fn(Tree, Step) fail
   claim if succeeds { has_update_marks(tree, old tree, name) }
 
   updated = pruned(tree, kept_entries(tree.layers[name], keep))
+  prove every item: Item {
+    tree.through(updated, item) == updated_figures(tree, name, item, keep)
+  }
+
   change_figures(edit tree, Step { action: :update, name }, updated, save)
 }
 
@@ -249,10 +253,30 @@ fn change_figures<E>(edit tree: Tree, step: Step, take layer: Layer, save: fn(Tr
 
   claim if succeeds { has_shield_marks(tree, old tree, step.name) }
 
-  shield_children(edit tree, step.name, changes(tree, step.name, layer), save)
+  changed = changes(tree, step.name, layer)
+  shield_children(edit tree, step.name, changed, save)
+  prove every item: Item { tree.through(layer, item) == (old tree).through(layer, item) }
+  prove every item: Item {
+    tree.through(layer, item) == tree.resolved(step.name, item) or changed.has(item)
+  }
+
+  prove every item, _ in changed { tree.is_covered(step.name, item) }
+  prove tree.repeats_nothing(layer)
 
   // This is the only step that changes any figures, and it's a single write.
+  spec shielded_all = tree
   rewrite(edit tree, step, layer, save)
+  prove tree.keeps_others(old tree, step.name) and tree.shows(step.name, old tree, old layer)
+  prove tree.is_pruned(step.name)
+  prove has_same_parents(tree, old tree)
+  prove every name: Name {
+    every item: Item {
+      name == step.name or tree.entry(name, item) == shielded_all.entry(name, item)
+    }
+  }
+
+  prove has_shield_marks(tree, old tree, step.name)
+
   prune_children(edit tree, step.name, save)
 }
 
@@ -268,6 +292,10 @@ fn shield_children<E>(
   claim fails == (hand_over failed _)
   claim before hand_over(stage, step, _) { follows_last_stage(stage, step.name, old tree) }
   claim if succeeds { is_last_stage(tree, old tree) }
+  claim if succeeds {
+    every item, _ in changes { tree.is_covered(parent, item) }
+  }
+
   claim if succeeds {
     every name: Name {
       every item: Item {
@@ -297,6 +325,12 @@ fn shield_children<E>(
     }
 
     rewrite(edit tree, Step { action: :shield, name }, shielded(tree, name, changes), save)
+  }
+
+  prove every name, layer in tree.layers {
+    if layer.parent == parent {
+      children.has(name) and every item, _ in changes { tree.entry(name, item) is not none }
+    }
   }
 }
 
@@ -382,6 +416,7 @@ fn delete<E>(edit tree: Tree, doomed: Name, save: fn(Tree, Step) fails E) {
     rewrite(edit tree, Step { action: :rebase, name }, rebased, save)
     prove tree.keeps_all(was)
     prove tree.differs_only_in(was, name)
+    prove (old tree).layers.get(name)?.parent == doomed and tree.layers.get(name)?.parent != doomed
     prove every item: Item { tree.entry(name, item) == rebased_entries.get(item) }
     prove has_deletion_marks(tree, old tree, doomed)
     prove tree.is_pruned(name)
@@ -495,15 +530,19 @@ spec fn has_adoption_marks(tree: Tree, was: Tree, chosen: Name) -> Bool {
     }
 }
 
-// Whether `name` has the figures that a planner chose for it, but for contested ones if it was to
-// keep its parent's, and has its parent's for every other item.
+// An update leaves an item with the figures that a planner chose, unless they're contested and it
+// was to keep the parent's. Every other item has the parent's.
+spec fn updated_figures(was: Tree, name: Name, item: Item, keep: Keep?) -> Figures {
+  match was.entry(name, item)?.kind {
+    some(:own) => was.resolved(name, item)
+    some(:contested) if keep != Keep.parent => was.resolved(name, item)
+    else => was.beneath(was.layers.get(name)?.parent, item)
+  }
+}
+
 spec fn has_updated_figures(tree: Tree, was: Tree, name: Name, keep: Keep?) -> Bool {
-  tree.layers.has(name) and was.layers.get(name)?.parent is some(parent) and every item: Item {
-    tree.resolved(name, item) == match was.entry(name, item)?.kind {
-      some(:own) => was.resolved(name, item)
-      some(:contested) if keep != Keep.parent => was.resolved(name, item)
-      else => was.resolved(parent, item)
-    }
+  tree.layers.has(name) and every item: Item {
+    tree.resolved(name, item) == updated_figures(was, name, item, keep)
   }
 }
 
@@ -523,7 +562,7 @@ spec fn has_deletion_marks(tree: Tree, was: Tree, doomed: Name) -> Bool {
   every name: Name {
     every item: Item {
       if tree.entry(name, item) is some(entry) {
-        if was.layers.get(name)?.parent == doomed {
+        if was.layers.get(name)?.parent == doomed and tree.layers.get(name)?.parent != doomed {
           entry == laid_over(was.entry(doomed, item), was.entry(name, item))
         } else {
           entry == was.entry(name, item)
@@ -561,20 +600,42 @@ spec fn has_same_parents(tree: Tree, was: Tree) -> Bool {
 // The new figures of each item that's about to change in a scenario.
 type Changes = Map<Item, Figures>
 
+spec fn change(from: Figures, to: Figures) -> Figures? {
+  if from == to { none } else { to }
+}
+
 // Returns what would change in a scenario, if this were its layer.
 fn changes(tree: Tree, name: Name, layer: Layer) -> Changes {
   require tree.layers.get(name) is some(had) and had.parent == layer.parent
   claim every item: Item {
-    figures = tree.through(layer, item)
-    result.get(item) == if figures == tree.resolved(name, item) { none } else { some(figures) }
+    result.get(item) == change(tree.resolved(name, item), tree.through(layer, item))
   }
 
   var changed = Map<Item, Figures>()
   for item, entry in layer.entries {
+    invariant every other: Item {
+      changed.get(other)
+        == if layer.entries.has(other) and not _rest.has(other) {
+          change(tree.resolved(name, other), tree.through(layer, other))
+        } else {
+          none
+        }
+    }
+
     if entry.figures != tree.find(name, item) { changed[item] = entry.figures }
   }
 
-  for item, entry in tree.layers[name].entries {
+  current = tree.layers[name]
+  for item, entry in current.entries {
+    invariant every other: Item {
+      changed.get(other)
+        == if layer.entries.has(other) or not _rest.has(other) {
+          change(tree.resolved(name, other), tree.through(layer, other))
+        } else {
+          none
+        }
+    }
+
     if layer.entries.has(item) { continue }
     inherited = tree.find(layer.parent, item)
     if inherited != entry.figures { changed[item] = inherited }
@@ -626,6 +687,15 @@ fn adopted_entries(tree: Tree, chosen: Name) -> Layer {
 
 // Returns the entries that an update keeps, each as a planner's own.
 fn kept_entries(layer: Layer, keep: Keep?) -> Layer {
+  claim result.parent == layer.parent
+  claim every item: Item {
+    result.entries.get(item) == match layer.entries.get(item) {
+      some(entry) if entry.kind is :own => some(entry)
+      some(entry) if entry.kind is :contested and keep == Keep.own => some(Entry.own(entry.figures))
+      else => none
+    }
+  }
+
   entries = layer.entries.filter((_, entry) => {
     entry.kind is :own or (entry.kind is :contested and keep == Keep.own)
   })
