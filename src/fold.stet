@@ -96,6 +96,22 @@ pub spec fn Job.allows(self, was: Tree, stage: Tree) -> Bool {
   }
 }
 
+// Whether each own entry in `tree` was already one in `was`, in that layer or the one that this job
+// folded into it. The only other ways are to keep my own, or to adopt a scenario that's behind.
+spec fn Job.has_honest_own_entries(self, tree: Tree, was: Tree) -> Bool {
+  every name: Name {
+    every item: Item {
+      if tree.is_own(name, item) and tree.entry(name, item) != was.entry(name, item) {
+        match self {
+          :adopt(chosen) => tree.entry(name, item) == was.entry(chosen, item) or was.lags(chosen)
+          :update(updated, keep) => updated == name and keep == Keep.own
+          :delete(doomed) => tree.entry(name, item) == was.entry(doomed, item)
+        }
+      }
+    }
+  }
+}
+
 // Calls `save` after each step, with the whole tree as that step left it.
 pub fn Job.run<E>(self, edit tree: Tree, save: fn(Tree, Step) fails E) {
   // At every step, the other scenarios have exactly their old figures, and the one that receives an
@@ -147,6 +163,9 @@ pub fn Job.run<E>(self, edit tree: Tree, save: fn(Tree, Step) fails E) {
     }
   }
 
+  // So no run of jobs can pass a contested choice, or a shield, off as a planner's own.
+  claim if succeeds { @has_honest_own_entries(tree, old tree) }
+
   // It leaves no redundant entry in the scenario that it changes or that one's children, or in a
   // child that it moves.
   claim if succeeds {
@@ -194,10 +213,18 @@ fn adopt<E>(edit tree: Tree, chosen: Name, save: fn(Tree, Step) fails E) {
   }
 
   claim if succeeds { has_adoption_marks(tree, old tree, chosen) }
+  claim if succeeds { Job.adopt(chosen).has_honest_own_entries(tree, old tree) }
 
   receiver = copy tree.parent(chosen)
   folded = pruned(tree, merged(tree.layers[receiver], adopted_entries(tree, chosen)))
   prove every item: Item { tree.through(folded, item) == tree.resolved(chosen, item) }
+  prove every item, entry in folded.entries {
+    entry.kind is not :own
+      or entry == tree.entry(receiver, item)
+      or entry == tree.entry(chosen, item)
+      or tree.lags(chosen)
+  }
+
   change_figures(edit tree, Step { action: :fold, name: receiver }, folded, save)
 }
 
@@ -217,12 +244,16 @@ fn update<E>(edit tree: Tree, name: Name, keep: Keep?, save: fn(Tree, Step) fail
   }
 
   claim if succeeds { has_update_marks(tree, old tree, name) }
+  claim if succeeds {
+    Job.update(name, keep).has_honest_own_entries(tree, old tree)
+  }
 
   updated = pruned(tree, kept_entries(tree.layers[name], keep))
   prove every item: Item {
     tree.through(updated, item) == updated_figures(tree, name, item, keep)
   }
 
+  prove every item, entry in updated.entries { entry == tree.entry(name, item) or keep == Keep.own }
   change_figures(edit tree, Step { action: :update, name }, updated, save)
 }
 

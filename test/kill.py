@@ -124,7 +124,8 @@ assert "contested" in layers("start")["mid"]["entries"]["lime"]
 
 kill_everywhere("adopt lean", {**before, "mid": before["lean"]})
 kill_everywhere("adopt mid --overwrite", {**before, "base": before["mid"]})
-kill_everywhere("update mid --keep own", {**before, "mid": {**before["base"], "lime": before["mid"]["lime"]}})
+with_own_lime = {**before["base"], "lime": before["mid"]["lime"]}
+kill_everywhere("update mid --keep own", {**before, "mid": with_own_lime})
 kill_everywhere("update mid --keep parent", {**before, "mid": before["base"]})
 kill_everywhere("delete mid", without(before, "mid"))
 kill_everywhere("remove side salt", {**before, "side": without(before["side"], "salt")})
