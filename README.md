@@ -1,8 +1,8 @@
 # sealift
 
 Keeps versions of a mine's sea shipment, each saved as differences from another. It can adopt one
-into its parent, or delete one, without changing any other scenario's figures, even if it's killed
-or the power fails partway.
+into its parent, update one from its parent, or delete one, without changing any other scenario's
+figures, even if it's killed or the power fails partway.
 
 Build it with `stet build`, which writes tmp/main, and put that on your PATH as `sealift`.
 
@@ -12,6 +12,7 @@ Build it with `stet build`, which writes tmp/main, and put that on your PATH as 
     sealift branch late                       # on top of base, or of the one that --from names
     sealift set late diesel 950
     sealift branch lean
+    sealift set lean diesel 700
     sealift remove lean lime
     printf 'item,quantity,unit_kg\ntyres,8,2400.5\n' | sealift load lean -
     sealift adopt lean --brief
@@ -24,25 +25,16 @@ scenario's items before and after, and with `--dry-run` it saves nothing.
     prune lean
 
     scenario   kg before    kg after  figures
-    base      202000.000  181204.000  changed
+    base      202000.000  145204.000  changed
     late      211000.000  211000.000  unchanged
-    lean      181204.000  181204.000  unchanged
+    lean      145204.000  145204.000  unchanged
 
-The adopted scenario stays, as an empty layer.
-
-Late still ships its lime and no tyres, by entries that the adoption wrote for it. Those are *held*:
-nobody chose them, and adopting them would undo the first adoption. So `adopt late` is now refused,
-as long as a held entry differs from what late inherits. For each such item, either:
-- `reset` it, to follow the parent, or
-- choose its figures, even the same ones, with `set`, `remove` or a sheet. To keep a held removal,
-  use a sheet's `removed` row, since `remove` needs an item that's shipped.
-
-`adopt late --overwrite` adopts the held entries as they are.
+The adopted scenario stays, as an empty layer. The other commands are `update`, below, and:
 
     sealift delete lean        # any scenarios on top of it move to its parent
-    sealift list               # every scenario, with its parent and weight
+    sealift list               # every scenario, with its parent and weight, and whether it's behind
     sealift show late          # its items
-    sealift diff late          # the entries in its layer, with `held` after a shield
+    sealift diff late          # the entries in its layer, marked if they're held or contested
     sealift reset late lime    # drops one of those, so that the item follows the parent again
 
 In a sheet for `load`, a quantity may be the word `removed`, and an empty unit_kg keeps the item's
@@ -57,12 +49,47 @@ can't, and nor can one that removes an item which only that scenario had.
 | 3 | The store is missing, already there or damaged, a layer would be too large or may not be written, or the disk failed. After a disk failure the change is wholly made or not at all, and `list` or `show` tells which |
 | 4 | The command was done, but its output was lost. After a closed pipe, as with `head`, there's no message |
 
+## Combining two plans
+After `adopt lean` above, late has the figures that it had, and `diff late` shows how:
+
+    item           inherited              here
+    diesel  700 x 180.000 kg  950 x 180.000 kg  contested
+    lime                none  40 x 1000.000 kg  held
+    tyres    8 x 2400.500 kg              none  held
+
+The adoption wrote the *held* entries, and nobody chose them. The *contested* one is a planner's
+choice that lean's conflicts with. While an entry of either kind differs from what late inherits,
+late is *behind*, and `adopt late` is refused, since it would undo the first adoption. To have both:
+
+    sealift update late               # refused, because diesel is contested
+    sealift update late --keep own    # keeps the 950 diesel, and takes lean's lime and tyres
+    sealift adopt late                # base now ships 950 diesel, 8 tyres and no lime
+
+`update` drops the held entries, so that those items follow the parent, and keeps late's own.
+`--keep own` keeps every contested entry too, and `--keep parent` drops them all. It takes
+`--dry-run` and `--brief`, and prints the same report as an adoption. The scenarios on top of late
+keep their figures, so they may be behind in their turn.
+
+You can also settle one item at a time. Unlike an update, an edit reaches the scenarios on top, and
+marks no conflict there. Either:
+- `reset` it, to follow the parent, or
+- choose its figures, even the same ones, with `set`, `remove` or a sheet. To keep a removal, use a
+  sheet's `removed` row, since `remove` needs an item that's shipped.
+
+`adopt late --overwrite` adopts the held and contested entries as they are.
+
+A planner's entry is also contested if an adoption or a deletion puts it in the place of a held or
+contested one, since it was chosen without the change that that one hid.
+
 ## How it works
 Each layer is a file, plans/scenarios/NAME.json, and each step replaces one file by an atomic
 rename, with syncs in between. Commands take turns by `flock`. An adoption has three kinds of step:
-1. **Shield.** Each other branch of the parent gets held entries for the values about to change.
+1. **Shield.** Each other branch of the parent gets held entries for the values about to change, and
+   its own entries that differ from the new values are contested.
 2. **Fold.** The parent takes all of the chosen changes, in one write.
 3. **Prune.** Entries that only repeat what's inherited are removed.
+
+An update shields the scenario's children, changes the scenario in one write, and then prunes them.
 
 Once it's known that the job's files fit and may be written, the job is recorded in
 plans/pending.json. If it's cut off after that, readers see it as done, and the next command that
@@ -76,35 +103,46 @@ has to be finished by whoever began it, or by the folders' owner, with any comma
 store.
 
 A store from before there were held entries opens as it is, with every entry a planner's own, even
-an old shield. Once it has a held entry, the older program can't read it.
+an old shield. One from before there were contested entries opens with none, so an earlier conflict
+isn't marked. Once a store has an entry or a job of a newer kind, an older program can't read it.
 
 Keep the store on a disk with a journal, and use it from one machine. On FAT, a power cut during a
 rename can lose the file, and on NFS or SMB the locks may not reach other machines.
 
 ## What's proved
-For any tree of scenarios, about the layers as each step of an adoption or a deletion leaves them:
+For any tree of scenarios, about the layers as each step of an adoption, update or deletion leaves
+them:
 - Every other scenario has exactly the same items, quantities and unit weights.
-- The receiving scenario has all of its old figures or all of the adopted ones.
-- No scenario regains an item, except the receiver, when the adopted scenario ships it.
+- The receiving scenario has all of its old figures or all of the adopted ones. An updated one has
+  all of its old figures or all of its new ones.
+- No scenario regains an item, except the receiver, when the adopted scenario ships it, and an
+  updated one, when its removal was held or contested.
 - The step changes only the layer that it names, so one file is enough to save it.
 
 About a job's steps, taken together:
-- They fail if the scenario is missing or is base, or if a save fails, and in no other case.
+- They fail if the scenario is missing or is base, if an update without `--keep` meets a contested
+  entry that differs from the parent, or if a save fails, and in no other case.
 - Run in memory, as for a dry run, they always end, and never panic. That doesn't cover a real job's
   waits for the disk or a lock, or the checks that come first.
 - A finished adoption leaves the receiver with the adopted figures, and no redundant entry in the
   receiver or its children.
+- A finished update leaves the scenario with the figures of its own entries, those of its contested
+  ones unless I said `--keep parent`, and its parent's for all else. It isn't behind, has only own
+  entries, and neither it nor its children have a redundant one.
 - A finished deletion leaves the scenario gone, and no redundant entry in its former children.
-- Each entry that a finished job leaves is held or own as it was before, with three exceptions. A
-  new shield is held. An entry for an item that an adoption changed in the receiver is its own. One
-  that a deletion hands to a child is just as the deleted layer had it.
+- Every other entry that a finished job leaves is of the kind that it was, except as follows. A new
+  shield is held. An entry is contested in each of the three ways that NOTES.md lists. An adoption's
+  other changes are the receiver's own, and an entry that's handed to a child keeps its kind.
+- Each own entry that a finished job leaves was already a planner's own, there or in the adopted or
+  deleted layer, unless I said `--keep own` or adopted a scenario that was behind.
 
 About edits and figures, in memory:
 - `set`, `remove`, `reset` and a sheet's removal change only that item's entry in that layer. They
-  keep an entry only if it differs from the parent, and never leave it held. `branch` only adds an
-  empty layer. Each is refused in just the cases that its claim in src/edits.stet lists.
+  keep an entry only if it differs from the parent, and then as a planner's own. `branch` only adds
+  an empty layer. Each is refused in just the cases that its claim in src/edits.stet lists.
 - Without `--overwrite`, the check before an adoption passes just when the scenario has a parent,
-  and no held entry that differs from it. Each figure in which they differ is then an own entry.
+  and isn't behind. Each figure in which they differ is then an own entry.
+- A scenario counts as behind just when a held or contested entry differs from its parent.
 - `set` gives the item the quantity and unit weight that were asked for. With no weight, it keeps
   the one that the item has in that scenario.
 - Resolving a scenario takes each item from the nearest layer that mentions it.
@@ -113,24 +151,24 @@ About edits and figures, in memory:
 About the store, where the proofs stop at the calls that read and write files:
 - A job is recorded only after the command has looked for an earlier record, and run any job that it
   found there to its end, unless that's a deletion whose scenario has already gone.
-- An adoption is recorded only after it has passed the check of held entries, with `--overwrite`
-  only if the command line had it. That a dry run makes the same check is only tested.
+- An adoption is recorded only after it has passed the check that it isn't behind, with
+  `--overwrite` only if the command line had it. That a dry run makes the same check is only tested.
 - No layer is saved that's over the JSON reader's limit. Its size is checked on every save.
 - If a store is accepted, its tree has a scenario for each layer that was listed, and building the
   tree changes no layer. Listing and decoding the files is only tested.
-- If `branch`, `set`, `remove` or `reset` makes an edit, or `adopt` or `delete` starts a job, it's
-  the one in the parsed command line. A dry run starts no job.
+- If `branch`, `set`, `remove` or `reset` makes an edit, or `adopt`, `update` or `delete` starts a
+  job, it's the one in the parsed command line. A dry run starts no job.
 - The compiler checks that the store's functions for readers and dry runs only read, lock and sync.
 
 ## What's only tested
 - That every step is saved, whole and in order, and that an interrupted job ends as an unbroken
-  one would, with the same entries held, whichever command comes next. Simulations try kills, power
-  cuts and disk failures, and test/kill.py kills the real program at each write, sync, rename and
-  removal. It needs strace, and skips itself without it.
+  one would, with the same kinds of entry, whichever command comes next. Simulations try kills,
+  power cuts and disk failures, and test/kill.py kills the real program at each write, sync, rename
+  and removal. It needs strace, and skips itself without it.
 - That over any run of commands, an adoption without `--overwrite` only changes a figure to one that
-  a planner chose.
-- That an adoption changes no scenario's parent, and that a deletion moves its children just one
-  layer down.
+  a planner chose, and has settled if it was contested. The proofs cover one job at a time.
+- That an adoption or an update changes no scenario's parent, and that a deletion moves its children
+  just one layer down.
 - That a job which may not write one of its files is refused whole, and that on a disk that ignores
   case, a new scenario never takes another's file. Both are tried on a simulated disk.
   test/sticky.py tries sticky folders on the real one. It needs root, and skips itself otherwise.
@@ -143,4 +181,5 @@ About the store, where the proofs stop at the calls that read and write files:
   before it's recorded. test/largest.py tries that at the real size, and skips itself without 3 GiB
   of disk and 10 GiB of memory.
 
-With 200 scenarios of 50,000 items, an adoption takes about 2 seconds, or 7 with the full report.
+With 200 scenarios of 50,000 items, an adoption or an update takes about 2 seconds, or 7 with the
+full report.
