@@ -1,7 +1,11 @@
 # Notes
 
 ## Open questions
-None.
+- Should a copy of a plan that's behind be behind too? The ticket for `copy` says that one adoption
+  takes the whole plan into base. But if all of a copy's entries were own, that adoption could put
+  back what an earlier one removed, or take in a contested choice, against rules 3 and 10. So where
+  the original or a layer beneath it is behind on an item, the copy's entry is held or contested,
+  and the copy needs `update`, an edit or `--overwrite` first. Any other copy is adopted at once.
 
 ## Rules that must always hold
 1. Adopting, updating or deleting a scenario never changes my other scenarios' items or quantities,
@@ -10,7 +14,7 @@ None.
    I see an updated one entirely before or entirely after.
 3. An item that I removed never comes back because a layer was folded away. An adoption never puts
    back what an earlier one changed or removed, unless a planner chose that item's figures for the
-   adopted scenario, or I say `--overwrite`.
+   adopted scenario or the one that it's a copy of, or I say `--overwrite`.
 4. An interrupted command leaves nothing half made that could change what a later command does.
 5. A change that I was told is done is never lost, even if others work on the store at once.
 6. The report's quantities and total weights are exact.
@@ -19,14 +23,16 @@ None.
 8. A refused adoption, update, deletion or sheet changes nothing, and keeps nobody from working.
 9. An update never changes figures that a planner chose for that scenario, except contested ones
    under `--keep parent`. Afterwards the scenario isn't behind.
-10. No run of jobs gets a contested choice adopted, unless a planner settled it or I say
+10. No run of jobs and copies gets a contested choice adopted, unless a planner settled it or I say
     `--overwrite`.
+11. A new copy has exactly the figures of its original.
+12. Copying changes no other scenario, and a kill leaves either the whole copy or none of it.
 
 ## Other rules
 - An entry, removals included, is a planner's *own*, *held* or *contested*. One that an adoption or
   an update writes as a shield is held. Older stores open with nothing contested, and those from
   before there were holds with nothing held. Figures differ if the quantity or the unit weight does.
-- An entry becomes contested in three ways, and never by an edit:
+- A job contests an entry in three ways, and an edit never does:
   - An adoption or an update changes an item in a scenario, and a direct child has an own entry that
     differs from the new figures. That's part of the child's `shield` step. Held entries stay held.
   - An adoption changes an item that was held or contested in the receiver. The receiver's other
@@ -40,6 +46,9 @@ None.
 - `update` drops a scenario's held entries, and keeps its own. It's refused if a contested entry
   differs from what's inherited, unless `--keep own` makes them all own or `--keep parent` drops
   them all. Either is allowed if nothing is contested.
+- A copy lies on base, and has an entry for just the items whose figures differ from base's. That
+  entry is own, unless the original or a layer beneath it is behind on that item. Then it's held if
+  the entry that gives the original its figures is held, and otherwise contested.
 - The adopted scenario stays, as an empty layer, until someone deletes it.
 - An adoption prunes every redundant entry of the receiver and of its direct children, whatever its
   kind, and an update those of the scenario and its direct children. A deletion prunes the children
@@ -53,8 +62,8 @@ None.
 - A unit weight has at most three decimal places.
 - Names are compared exactly, and sorted by their bytes. They can't be empty, have control
   characters, or begin or end with a space. A scenario's has at most 250 bytes, no slash and no dot
-  in front. On a disk that ignores case, `branch` also refuses a name that the disk can't tell from
-  another scenario's.
+  in front. On a disk that ignores case, `branch` and `copy` also refuse a name that the disk can't
+  tell from another scenario's.
 - A sheet changes only the items that it lists. One bad or repeated row refuses all of it. Spaces
   around a cell or a column's name are ignored, and so are other columns.
 - Base can't be adopted, updated or deleted.
@@ -69,5 +78,5 @@ None.
 - An adoption, update or deletion that may not save one of its files, such as a write-protected
   layer, a link, or a colleague's file in a sticky folder, changes nothing and exits with 3. A dry
   run doesn't check that, so any reader may make one.
-- A layer's file has to be under 1 GiB, which is as much as the JSON reader takes. An edit or a job
-  that would write a larger one changes nothing, and exits with 3, as does its dry run.
+- A layer's file has to be under 1 GiB, which is as much as the JSON reader takes. An edit, a copy or
+  a job that would write a larger one changes nothing, and exits with 3, as does its dry run.
