@@ -78,5 +78,5 @@
 - An adoption, update or deletion that may not save one of its files, such as a write-protected
   layer, a link, or a colleague's file in a sticky folder, changes nothing and exits with 3. A dry
   run doesn't check that, so any reader may make one.
-- A layer's file has to be under 1 GiB, which is as much as the JSON reader takes. An edit, a copy or
-  a job that would write a larger one changes nothing, and exits with 3, as does its dry run.
+- A layer's file has to be under 1 GiB, which is as much as the JSON reader takes. An edit, a copy
+  or a job that would write a larger one changes nothing, and exits with 3, as does a dry run.

@@ -1,6 +1,6 @@
 // The changes that a planner makes to a single layer.
 import ./cargo { Item, Kilograms, Line, Quantity }
-import ./tree { Layer, Name, Refusal, Tree }
+import ./tree { Entry, Kind, Layer, Name, Refusal, Tree, base }
 
 pub fn branch(edit tree: Tree, name: Name, parent: Name) {
   claim fails == ((old tree).has(name) or not (old tree).has(parent))
@@ -15,6 +15,55 @@ pub fn branch(edit tree: Tree, name: Name, parent: Name) {
   tree.check_has(parent)
   if tree.has(name) { fail Refusal.name_taken(name) }
   tree.add(name, Layer { parent, entries: Map() })
+}
+
+// Makes the scenario `name`, directly on base, with the figures that `source` has.
+pub fn copy_scenario(edit tree: Tree, source: Name, name: Name) {
+  require tree.has(base)
+
+  tree.check_has(source)
+  if tree.has(name) { fail Refusal.name_taken(name) }
+  tree.add(name, flattened(tree, source))
+}
+
+// Returns the one layer that gives the figures of `source` when it lies on base.
+fn flattened(tree: Tree, source: Name) -> Layer {
+  require tree.has(source) and tree.has(base)
+
+  (wanted, inherited) = (tree.cargo(source), tree.cargo(base))
+  var entries = Map<Item, Entry>()
+  for item, line in wanted {
+    if inherited.get(item) == line { continue }
+    entries[item] = Entry { figures: :carried(line), kind: copied_kind(tree, source, item) }
+  }
+
+  for item, _ in inherited {
+    if wanted.has(item) { continue }
+    entries[item] = Entry { figures: :removed, kind: copied_kind(tree, source, item) }
+  }
+
+  Layer { parent: base, entries }
+}
+
+// A copy skips the layers between `source` and base. If one of them is behind on the item, the
+// copy has to be too, or adopting it would undo an earlier adoption without a word.
+fn copied_kind(tree: Tree, source: Name, item: Item) -> Kind {
+  require tree.has(source)
+
+  var nearest: Kind? = none, next: read Name? = source
+  while next is some(name) {
+    layer = tree.layers[name]
+    if layer.entries.get(item) is some(entry) {
+      if nearest is none { nearest = entry.kind }
+      if entry.kind is not :own and entry.figures != tree.find(layer.parent, item) {
+        return if nearest == Kind.held { :held } else { :contested }
+      }
+    }
+
+    next = layer.parent
+  }
+
+  :own
 }
 
 // Without a `unit_kg`, the item keeps the weight that it has in this scenario.

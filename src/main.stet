@@ -27,6 +27,7 @@ data Options {
 type Command =
   | init  // make a store with an empty base
   | branch(scenario: Name, Branch)  // start a scenario on top of another
+  | copy(scenario: Name, new: Name)  // make a scenario on base with another's figures
   | set(scenario: Name, item: Item, quantity: Quantity, Weight)  // set an item's quantity
   | remove(scenario: Name, item: Item)  // take an item out of a scenario
   | reset(scenario: Name, item: Item)  // let an item follow the parent again
@@ -97,6 +98,9 @@ fn run(folder: Path, command: Command) {
     :init => store.create(folder)
     :branch(name, options) => store.change_layer(folder, name, (edit tree) => {
       edits.branch(edit tree, name, options.from)
+    })
+    :copy(source, name) => store.change_layer(folder, name, (edit tree) => {
+      edits.copy_scenario(edit tree, source, name)
     })
     :set(name, item, quantity, weight) => store.change_layer(folder, name, (edit tree) => {
       edits.set(edit tree, name, item, quantity, weight.kg)

@@ -888,6 +888,140 @@ test "--keep takes only own or parent, and only for an update" with scenarios {
   })
 }
 
+test "a plan is copied as in the owner's example" with scenarios {
+  with_empty_machine(() => {
+    for (name, layer) in [
+      (
+        "base",
+        `{"entries":{"diesel":{"carried":{"quantity":900,"unit_kg":180.000}},"lime":{"carried":{"quantity":40,"unit_kg":1000.000}},"rope":{"carried":{"quantity":4,"unit_kg":12.500}}}}`,
+      ),
+      (
+        "late",
+        `{"parent":"base","entries":{"diesel":{"carried":{"quantity":950,"unit_kg":180.000}},"lime":"removed","salt":{"carried":{"quantity":2,"unit_kg":25.000}},"tyres":{"carried":{"quantity":8,"unit_kg":2400.500}}}}`,
+      ),
+      (
+        "later",
+        `{"parent":"late","entries":{"diesel":{"carried":{"quantity":900,"unit_kg":180.000}},"rope":{"carried":{"quantity":4,"unit_kg":13.000}},"salt":"removed"}}`,
+      ),
+      (
+        "latest",
+        `{"parent":"later","entries":{"tyres":{"carried":{"quantity":10,"unit_kg":2400.500}}}}`,
+      ),
+    ] {
+      write_file("plans/scenarios/{name}.json", "{layer}\n")
+    }
+
+    expect output("copy later trial") == ""
+    expect output("diff trial") == """
+      item          inherited             here
+      lime   40 x 1000.000 kg             none
+      rope      4 x 12.500 kg    4 x 13.000 kg
+      tyres              none  8 x 2400.500 kg
+
+      """
+    expect_error("copy late trial", 1, "there's already a scenario named trial")
+    expect_error("copy erly spare", 1, "there's no scenario named erly")
+    expect output("set late tyres 6") == "" and output("copy base firm") == ""
+    expect output("list") == """
+      scenario  parent  entries  items    total kg
+      base      -             3      3  202050.000
+      firm      base          0      3  202050.000
+      late      base          4      4  185503.000
+      later     late          3      3  176455.000
+      latest    later         1      3  186057.000
+      trial     base          3      3  181256.000
+
+      """
+    expect output("adopt trial --brief") == """
+      shield firm
+      shield late
+      fold base
+      prune late
+      prune trial
+
+      scenario   kg before    kg after  figures
+      base      202050.000  181256.000  changed
+      firm      202050.000  202050.000  unchanged
+      late      185503.000  185503.000  unchanged
+      later     176455.000  176455.000  unchanged
+      latest    186057.000  186057.000  unchanged
+      trial     181256.000  181256.000  unchanged
+
+      """
+  })
+}
+
+test "a copy follows only base, and only where it has no entry" with scenarios {
+  with_plans(() => {
+    was = output("show leaner")
+    expect output("copy leaner next") == ""
+    for command in ["set lean diesel 1", "set leaner tyres 1", "set base lime 1"] {
+      expect output(command) == "" and output("show next") == was
+    }
+
+    expect output("set base salt 5 --kg 25") == "" and output("show next").contains("salt")
+  })
+}
+
+test "a refused copy says why, and changes nothing" with scenarios {
+  with_plans(() => {
+    was = saved_files("plans")
+    expect_error("copy nil next", 1, "there's no scenario named nil")
+    expect_error("copy next next", 1, "there's no scenario named next")
+    for name in ["base", "late", "lean"] {
+      expect_error("copy lean {name}", 1, "there's already a scenario named {name}")
+    }
+
+    for name in ["", "../up", ".hidden", "x".repeat(251)] {
+      expect run_command("copy lean {name}").exit_code == 2
+    }
+
+    expect saved_files("plans") == was
+  })
+}
+
+test "the help lists copy" with scenarios {
+  with_empty_machine(() => { expect output("--help").contains("copy SCENARIO NEW") })
+}
+
+test "a copy of a plan that's behind is behind too, so the lime doesn't come back" with scenarios {
+  with_plans(() => {
+    expect output("set late rope 4 --kg 12.5") == ""
+    make_late_behind()
+    (source, held, contested) = each(
+      ("late", "lime tyres", "diesel"),
+      ("latest", "lime tyres", "diesel"),  // It only inherits them.
+      ("later", "tyres", "diesel lime"),   // It raised the lime that late holds.
+      ("early", "tyres", "diesel"),        // It removed the lime, as base has.
+    )
+    expect output("copy {source} next") == "" and output("show next") == output("show {source}")
+    expect (held_items("next").join(" "), contested_items("next").join(" ")) == (held, contested)
+    expect run_command("adopt next").exit_code == 1
+
+    _ = output("update next --keep parent")
+    _ = output("adopt next")
+    expect not output("show base").contains("lime") and output("show base").contains("rope")
+  })
+}
+
+test "a hold that no longer differs doesn't keep a copy from being adopted" with scenarios {
+  with_plans(() => {
+    // Leaner is left holding the tyres that a planner has since chosen for lean.
+    for command in ["reset leaner tyres", "branch other --from lean", "set other tyres 9"] {
+      expect output(command) == ""
+    }
+
+    _ = output("adopt other")
+    expect output("set lean tyres 8") == "" and held_items("leaner") == ["tyres"]
+    expect output("branch top --from leaner") == "" and output("set top tyres 2") == ""
+
+    source = each("leaner", "top")
+    expect output("copy {source} next") == ""
+    _ = output("adopt next")
+    expect output("show base") == output("show {source}")
+  })
+}
+
 test "a deletion changes no other figures" with scenarios {
   with_plans(() => {
     was = ["base", "late", "leaner"].map(name => output("show {name}"))
