@@ -1541,6 +1541,38 @@ test "every command agrees with a plain model" (requests: Requests) with scenari
   })
 }
 
+type FewRequests = List<Request> where it.size <= 8
+
+// The opening takes every name, so few generated copies would succeed. This one frees d for it.
+test "a copy agrees with the model, and is behind only if a layer that it came from is" (
+  requests: FewRequests,
+  source: Scenario,
+) with scenarios {
+  with_empty_machine(() => {
+    expect output("init") == ""
+    var plain = Model.new()
+    for request in lead_in(each(false, true)) + requests + [Request.delete(:d)] {
+      _ = run_command(request.arguments(), input: request.input())
+      plain = plain.after(request) else continue
+    }
+
+    behind = behind_scenarios()
+    ran = run_command("copy {source.name} d")
+    next = plain.after(:copy(source, :d))
+    expect ran.exit_code == if next is none { 1 } else { 0 }
+    copied = next else return
+    expect single_spaced(output("list")) == copied.list()
+    expect single_spaced(output("diff d")) == copied.diff(:d)
+
+    wanted = output("show {source.name}")
+    expect output("show d") == wanted
+    if plain.stack(source).all(layer => not behind.has(layer.name)) {
+      _ = output("adopt d")
+      expect output("show base") == wanted
+    }
+  })
+}
+
 // A good's line in what `show` prints, which is empty if the scenario doesn't ship it.
 fn shown(name: Scenario, good: Good) -> Text {
   lines = single_spaced(run_command("show {name.name}").stdout).lines()
@@ -1548,8 +1580,8 @@ fn shown(name: Scenario, good: Good) -> Text {
 }
 
 // This knows nothing of shields or holds, or of why an entry is contested. It only notes the
-// figures that planners ask for, which go with a layer when that's folded into another. Once `diff`
-// has shown a choice as contested, it doesn't count until a planner settles it.
+// figures that planners ask for, which go with a layer when that's copied or folded into another.
+// Once `diff` has shown a choice as contested, it doesn't count until a planner settles it.
 test "an adoption changes a figure only to one that a planner chose, and nobody contests" (
   requests: Requests,
 ) with scenarios {
@@ -1566,6 +1598,17 @@ test "an adoption changes a figure only to one that a planner chose, and nobody 
 
       match request {
         :branch(name, from) => parents[name] = from
+        :copy(source, name) => {
+          parents[name] = :base
+          var layer = source
+          while parents.get(layer) is some(parent) {
+            for (owner, good, line) in chosen.keys() {
+              if owner == layer { chosen.add((name, good, line)) }
+            }
+
+            layer = parent
+          }
+        }
         :set(name, good, _, _) | :remove(name, good) =>
           _ = chosen.add((name, good, shown(name, good)))
         :load(name, rows) => for row in rows { chosen.add((name, row.good, shown(name, row.good))) }
@@ -1597,7 +1640,7 @@ test "an adoption changes a figure only to one that a planner chose, and nobody 
         }
       }
 
-      if request is :adopt(_, _) | :update(_, _) | :delete(_) {
+      if request is :adopt(_, _) | :update(_, _) | :delete(_) | :copy(_, _) {
         contested = Set()
         for name, _ in parents {
           items = contested_items(name.name)

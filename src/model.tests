@@ -21,6 +21,7 @@ pub type Side = own | parent
 
 pub type Request =
   | branch(Scenario, from: Scenario)
+  | copy(Scenario, new: Scenario)
   | set(Scenario, Good, Count, Packing?)
   | remove(Scenario, Good)
   | reset(Scenario, Good)
@@ -32,6 +33,7 @@ pub type Request =
 pub fn Request.arguments(self) -> Text {
   match self {
     :branch(name, from) => "branch {name.name} --from {from.name}"
+    :copy(source, name) => "copy {source.name} {name.name}"
     :set(name, good, count, some(packing)) =>
       "set {name.name} {good.name} {count} --kg {packing.kg}"
     :set(name, good, count, none) => "set {name.name} {good.name} {count}"
@@ -99,6 +101,12 @@ fn Model.is_behind(self, name: Scenario) -> Bool {
   Good.all.any(good => @is_marked(name, good) and @differs(name, good))
 }
 
+// A scenario, and then those beneath it.
+pub fn Model.stack(self, scenario: Scenario?) -> List<Scenario> {
+  name = scenario else return []
+  [name] + @stack(@sheets[name].parent)
+}
+
 fn Model.write(edit self, name: Scenario, good: Good, figures: Figures, mark: Mark = :own) {
   @sheets[name].entries.swap_remove(good)
   if @figures(name, good) != figures { @sheets[name].entries[good] = figures }
@@ -142,6 +150,15 @@ pub fn Model.after(self, request: Request) -> Model? {
     :branch(name, from) => {
       if @sheets.has(name) or not @sheets.has(from) { return none }
       next.sheets[name] = Sheet { parent: from }
+    }
+    :copy(source, name) => {
+      if @sheets.has(name) or not @sheets.has(source) { return none }
+      next.sheets[name] = Sheet { parent: Scenario.base }
+      stack = @stack(source)
+      next.copy_cargo(name, self, source, good => {
+        if not stack.any(layer => @is_marked(layer, good) and @differs(layer, good)) { return :own }
+        if stack.filter_map(layer => @mark(layer, good))[0] is :held { :held } else { :contested }
+      })
     }
     :set(name, good, count, packing) => {
       if not @sheets.has(name) or not next.set(name, good, count, packing) { return none }
