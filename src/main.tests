@@ -149,7 +149,7 @@ test "on a disk that ignores case, a branch doesn't take another scenario's file
     was = reads.map(read => output(read))
     name = each("LEAN", "Base")
 
-    ran = run_command("branch {name}")
+    ran = run_command("{each("branch", "copy leaner")} {name}")
     expect reads.map(read => output(read)) == was
     expect ran == CommandResult {
       exit_code: 1,
@@ -362,6 +362,7 @@ test "no command passes over a file that it can't read, or writes beside one" wi
     for command in [
       "list",
       "set late lime 1",
+      "copy lean next",
       "adopt lean",
       "update lean",
       "delete lean",
@@ -1199,6 +1200,10 @@ test "whatever fails, an edit is made whole or not at all" with scenarios {
   with_plans(() => check_all_or_nothing("set lean diesel 600", reads: reads))
 }
 
+test "whatever fails, a copy is made whole or not at all" with scenarios {
+  with_plans(() => check_all_or_nothing("copy leaner next", reads: reads + ["diff next"]))
+}
+
 test "whatever fails, an adoption is made whole or not at all" with scenarios {
   with_plans(() => check_all_or_nothing("adopt lean", reads: reads))
 }
@@ -1292,6 +1297,9 @@ test "every command that follows a recorded job acts as if that had been finishe
         "delete lean",
         "branch lean",
         "branch next --from leaner",
+        "copy late next",
+        "copy lean next",
+        "copy leaner lean",
         "set base lime 41 --kg 1000",
         "remove late lime",
         "reset leaner diesel",
@@ -1480,6 +1488,14 @@ test "an update and another command at once act as if one ran after the other" w
     other =
       each("update late --keep parent", "adopt late", "adopt later", "set late lime 40", "list")
     check_concurrent("update late --keep own", other, reads: ["list", "diff late", "diff later"])
+  })
+}
+
+test "a copy and another command at once act as if one ran after the other" with scenarios {
+  with_plans(() => {
+    other =
+      each("copy late next", "branch next", "set lean diesel 1", "adopt late", "delete leaner")
+    check_concurrent("copy leaner next", other, reads: ["list", "diff next"])
   })
 }
 

@@ -128,4 +128,5 @@ with_own_lime = {**before["base"], "lime": before["mid"]["lime"]}
 kill_everywhere("update mid --keep own", {**before, "mid": with_own_lime})
 kill_everywhere("update mid --keep parent", {**before, "mid": before["base"]})
 kill_everywhere("delete mid", without(before, "mid"))
+kill_everywhere("copy leaner trial", {**before, "trial": before["leaner"]})
 kill_everywhere("remove side salt", {**before, "side": without(before["side"], "salt")})
