@@ -74,6 +74,7 @@ fn run(folder: Path, command: Command) {
     command is :branch(asked, options) and name == asked and parent == options.from
   }
 
+  claim before edits.copy_scenario(_, source, name) { command == :copy(source, name) }
   claim before edits.set(_, name, item, quantity, unit_kg) {
     command is :load(_, _) or command == :set(name, item, quantity, Weight { kg: unit_kg })
   }

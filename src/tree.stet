@@ -150,6 +150,23 @@ pub spec fn Tree.lags(self, name: Name) -> Bool {
   }
 }
 
+// Whether the scenario, or one beneath it, is behind on this item.
+pub spec fn Tree.rests_on_lag(self, name: Name, item: Item) -> Bool {
+  decreases @rank(name)
+
+  layer = @layers.get(name) else return false
+  (@is_unsettled(name, item) and @resolved(name, item) != @beneath(layer.parent, item))
+    or (layer.parent is some(parent) and @rests_on_lag(parent, item))
+}
+
+// The entry that gives a scenario its figures for an item, in its own layer or one beneath it.
+pub spec fn Tree.deciding_entry(self, name: Name, item: Item) -> Entry? {
+  decreases @rank(name)
+
+  layer = try @layers.get(name)
+  layer.entries.get(item) else @deciding_entry(try layer.parent, item)
+}
+
 // Whether every child of `name` has an entry for the item, so that none inherits it.
 pub spec fn Tree.is_covered(self, name: Name, item: Item) -> Bool {
   every _, layer in @layers {
@@ -170,6 +187,13 @@ pub spec fn Tree.is_pruned(self, name: Name) -> Bool {
 pub spec fn Tree.differs_only_in(self, other: Tree, name: Name) -> Bool {
   identical(@ranks, other.ranks) and every each_name: Name {
     each_name == name or identical(@layers.get(each_name), other.layers.get(each_name))
+  }
+}
+
+// Whether every layer but `added` is just as it is in `was`.
+pub spec fn Tree.has_other_layers_of(self, was: Tree, added: Name) -> Bool {
+  every name: Name {
+    name == added or identical(@layers.get(name), was.layers.get(name))
   }
 }
 
@@ -329,9 +353,19 @@ pub fn Tree.children(self, name: Name) -> List<Name> {
 pub fn Tree.add(edit self, name: Name, take layer: Layer) {
   require not @has(name)
   require if layer.parent is some(parent) { @has(parent) }
+  claim identical(@layers.get(name), old layer) and @shows(name, old self, old layer)
+  claim @keeps_others(old self, name) and @has_other_layers_of(old self, name)
 
+  spec was = self
   @ranks[name] = if layer.parent is some(parent) { (@ranks.get(parent) else 0) + 1 } else { 0 }
   @layers[name] = layer
+  prove every other: Name {
+    every item: Item {
+      other == name or @resolved(other, item) == was.resolved(other, item)
+    }
+  } by {
+    after_adding(was, self, name, other, item)
+  }
 }
 
 // Makes a scenario resolve an item to `figures`. The layer keeps them only if they differ, and

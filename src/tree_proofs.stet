@@ -20,6 +20,16 @@ proof fn after_replacing(was: Tree, now: Tree, changed: Name, name: Name, item: 
   }
 }
 
+proof fn after_adding(was: Tree, now: Tree, added: Name, name: Name, item: Item) {
+  require now.has_other_layers_of(was, added) and not was.layers.has(added)
+  claim name == added or now.resolved(name, item) == was.resolved(name, item)
+  decreases was.rank(name)
+
+  if was.layers.get(name) is some(layer) and layer.parent is some(parent) {
+    after_adding(was, now, added, parent, item)
+  }
+}
+
 proof fn after_erasing(was: Tree, now: Tree, erased: Name, name: Name, item: Item) {
   require now.differs_only_in(was, erased) and not now.layers.has(erased)
   claim name == erased or now.resolved(name, item) == was.resolved(name, item)
