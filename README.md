@@ -31,6 +31,7 @@ scenario's items before and after, and with `--dry-run` it saves nothing.
 
 The adopted scenario stays, as an empty layer. The other commands are `update`, below, and:
 
+    sealift copy late trial    # a new scenario on base, with the figures that late has now
     sealift delete lean        # any scenarios on top of it move to its parent
     sealift list               # every scenario, with its parent and weight, and whether it's behind
     sealift show late          # its items
@@ -80,6 +81,16 @@ marks no conflict there. Either:
 
 A planner's entry is also contested if an adoption or a deletion puts it in the place of a held or
 contested one, since it was chosen without the change that that one hid.
+
+## Copying a plan
+A branch follows later edits of its parent, and can only reach base through it. To try a variant and
+keep the plan beside it, use `copy SCENARIO NEW`. NEW lies directly on base, however many layers up
+SCENARIO is, and has an entry for each item whose figures differ from base's. It follows base where
+it has no entry, and no other layer. The scenarios on top of SCENARIO aren't copied.
+
+One adoption takes a copy into base, unless the copy is behind. That happens if SCENARIO, or a layer
+beneath it, is behind on an item for which the copy has an entry. The entry is then held or
+contested, so that a copy can't undo an earlier adoption either. Settle it as above.
 
 ## How it works
 Each layer is a file, plans/scenarios/NAME.json, and each step replaces one file by an atomic
@@ -148,6 +159,15 @@ About edits and figures, in memory:
 - Resolving a scenario takes each item from the nearest layer that mentions it.
 - A cargo's total weight is the exact sum of its lines.
 
+About a copy, in memory:
+- It has exactly its original's items, quantities and unit weights, and no other scenario's layer or
+  figures change. It's refused just when the original is missing or the name is taken.
+- It lies on base, and has an entry for just the items that differ from base, each of the kind that
+  NOTES.md gives.
+- It's behind just when the original, or a layer beneath it, is behind on one of those items.
+- Each of its own entries has figures that were a planner's own in the original or a layer beneath
+  it, or removes an item that none of those ships.
+
 About the store, where the proofs stop at the calls that read and write files:
 - A job is recorded only after the command has looked for an earlier record, and run any job that it
   found there to its end, unless that's a deletion whose scenario has already gone.
@@ -156,8 +176,8 @@ About the store, where the proofs stop at the calls that read and write files:
 - No layer is saved that's over the JSON reader's limit. Its size is checked on every save.
 - If a store is accepted, its tree has a scenario for each layer that was listed, and building the
   tree changes no layer. Listing and decoding the files is only tested.
-- If `branch`, `set`, `remove` or `reset` makes an edit, or `adopt`, `update` or `delete` starts a
-  job, it's the one in the parsed command line. A dry run starts no job.
+- If `branch`, `copy`, `set`, `remove` or `reset` makes an edit, or `adopt`, `update` or `delete`
+  starts a job, it's the one in the parsed command line. A dry run starts no job.
 - The compiler checks that the store's functions for readers and dry runs only read, lock and sync.
 
 ## What's only tested
@@ -165,6 +185,7 @@ About the store, where the proofs stop at the calls that read and write files:
   one would, with the same kinds of entry, whichever command comes next. Simulations try kills,
   power cuts and disk failures, and test/kill.py kills the real program at each write, sync, rename
   and removal. It needs strace, and skips itself without it.
+- That a copy is saved whole or not at all, which is tried in the same ways.
 - That over any run of commands, an adoption without `--overwrite` only changes a figure to one that
   a planner chose, and has settled if it was contested. The proofs cover one job at a time.
 - That an adoption or an update changes no scenario's parent, and that a deletion moves its children
@@ -179,7 +200,7 @@ About the store, where the proofs stop at the calls that read and write files:
 - That a damaged store is refused, and a sound one isn't.
 - That a layer of the largest size reads back, and that a job which would outgrow it is refused
   before it's recorded. test/largest.py tries that at the real size, and skips itself without 3 GiB
-  of disk and 10 GiB of memory.
+  of disk and 10 GiB of memory. test/largest_copy.py does so for a copy, and needs 6 and 16.
 
 With 200 scenarios of 50,000 items, an adoption or an update takes about 2 seconds, or 7 with the
-full report.
+full report. Copying one that's 200 layers up takes half a second.
