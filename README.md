@@ -121,9 +121,13 @@ Keep the store on a disk with a journal, and use it from one machine. On FAT, a 
 rename can lose the file, and on NFS or SMB the locks may not reach other machines.
 
 ## What's proved
-For any tree of scenarios, about the layers as each step of an adoption, update or deletion leaves
-them:
-- Every other scenario has exactly the same items, quantities and unit weights.
+The proofs are about the layers in memory. That the files end up the same is only tested, and it
+needs each layer to have a file of its own. If one layer's file is a symbolic link to another's, a
+job can change that scenario while reporting it as unchanged (see REVIEWS.md).
+
+After each step of a job, which is an adoption, an update or a deletion:
+- Every scenario has exactly the same items, quantities and unit weights, except the one that
+  receives the adoption, or is updated or deleted.
 - The receiving scenario has all of its old figures or all of the adopted ones. An updated one has
   all of its old figures or all of its new ones.
 - No scenario regains an item, except the receiver, when the adopted scenario ships it, and an
@@ -132,22 +136,24 @@ them:
 
 About a job's steps, taken together:
 - They fail if the scenario is missing or is base, if an update without `--keep` meets a contested
-  entry that differs from the parent, or if a save fails, and in no other case.
+  entry that differs from the parent, or if a save fails, and in no other case. The checks that come
+  first may also refuse a job: for adopting a scenario that's behind, or for a file that would be
+  too large or may not be written.
 - Run in memory, as for a dry run, they always end, and never panic. That doesn't cover a real job's
-  waits for the disk or a lock, or the checks that come first.
+  waits for the disk or a lock, or those checks.
 - A finished adoption leaves the receiver with the adopted figures, and no redundant entry in the
   receiver or its children.
-- A finished update leaves the scenario with the figures of its own entries, those of its contested
-  ones unless I said `--keep parent`, and its parent's for all else. It isn't behind, has only own
-  entries, and neither it nor its children have a redundant one.
+- A finished update keeps the figures of the scenario's own entries, and of its contested ones
+  unless I said `--keep parent`. Every other item has the parent's figures. The scenario isn't
+  behind, has only own entries, and neither it nor its children have a redundant one.
 - A finished deletion leaves the scenario gone, and no redundant entry in its former children.
-- Every other entry that a finished job leaves is of the kind that it was, except as follows. A new
-  shield is held. An entry is contested in each of the three ways that NOTES.md lists. An adoption's
-  other changes are the receiver's own, and an entry that's handed to a child keeps its kind.
+- A finished job leaves its new shields held, and contests entries in just the three ways that
+  NOTES.md lists. An adoption's other changes are the receiver's own, as are the entries that an
+  update keeps. Every other entry that remains keeps its kind, even if it's handed to a child.
 - Each own entry that a finished job leaves was already a planner's own, there or in the adopted or
   deleted layer, unless I said `--keep own` or adopted a scenario that was behind.
 
-About edits and figures, in memory:
+About edits and figures:
 - `set`, `remove`, `reset` and a sheet's removal change only that item's entry in that layer. They
   keep an entry only if it differs from the parent, and then as a planner's own. `branch` only adds
   an empty layer. Each is refused in just the cases that its claim in src/edits.stet lists.
@@ -159,9 +165,10 @@ About edits and figures, in memory:
 - Resolving a scenario takes each item from the nearest layer that mentions it.
 - A cargo's total weight is the exact sum of its lines.
 
-About a copy, in memory:
+About a copy:
 - It has exactly its original's items, quantities and unit weights, and no other scenario's layer or
-  figures change. It's refused just when the original is missing or the name is taken.
+  figures change. It's refused just when the original is missing or the name is taken, though
+  saving it can still fail.
 - It lies on base, and has an entry for just the items that differ from base, each of the kind that
   NOTES.md gives.
 - It's behind just when the original, or a layer beneath it, is behind on one of those items.
@@ -171,13 +178,14 @@ About a copy, in memory:
 About the store, where the proofs stop at the calls that read and write files:
 - A job is recorded only after the command has looked for an earlier record, and run any job that it
   found there to its end, unless that's a deletion whose scenario has already gone.
-- An adoption is recorded only after it has passed the check that it isn't behind, with
-  `--overwrite` only if the command line had it. That a dry run makes the same check is only tested.
+- An adoption of a scenario that's behind is only recorded if I said `--overwrite`. That a dry run
+  makes the same check is only tested.
 - No layer is saved that's over the JSON reader's limit. Its size is checked on every save.
 - If a store is accepted, its tree has a scenario for each layer that was listed, and building the
   tree changes no layer. Listing and decoding the files is only tested.
 - If `branch`, `copy`, `set`, `remove` or `reset` makes an edit, or `adopt`, `update` or `delete`
-  starts a job, it's the one in the parsed command line. A dry run starts no job.
+  starts a job, it's the one in the parsed command line. A dry run starts no job. That an edit saves
+  the layer that it changed, and that a command uses the store that I named, are only tested.
 - The compiler checks that the store's functions for readers and dry runs only read, lock and sync.
 
 ## What's only tested
