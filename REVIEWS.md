@@ -79,3 +79,110 @@ The program does each of these as README.md or NOTES.md says, but they could hur
    that scenario still puts back what an earlier adoption removed.
 7. **Names that look alike are different items.** A sheet that has "café" in both of Unicode's
    spellings, or a name with and without a zero-width space, ships both.
+
+## 2027-01-09, a second look at the same program
+
+### What was tried
+All of it was on the built program, and mostly where the review above didn't look.
+- Stores shared through a group, sticky or not, under umasks 002, 022 and 077, with commands killed
+  partway. As in test/sticky.py, the program ran without privileges, and a colleague was played by
+  changing the files' owners.
+- A store that's replaced, or whose link is repointed, during a command. About 20 odd store paths.
+- 5,440 runs that each failed one system call, in jobs, edits, copies, reads and recoveries. Each
+  left all of the change or none, and the next command worked. So did four catchable signals.
+- For power cuts, the order of the real system calls. Each file is synced before its rename, and
+  each rename or removal before the next one, and before any report.
+- About 150 odd names through branches, edits, copies and jobs, items with nearly every Unicode
+  character, and about 55 odd rows and numbers. Each was read rightly, or refused.
+- A layer of 950 MB, with 14,500,000 items, whose adoption took 136 s and 8 GB. An adoption that
+  changed all 50,000 items beneath 200 scenarios took 11 s, where README.md says about 2.
+
+Not tried: real power cuts, and disks that ignore case.
+
+### Bugs, worst first
+**1. If the store is replaced during a command, the command overwrites layers of the new store with
+those of the old one, and exits with 0.** Here `plans` is a link to the current year's store.
+
+    sealift -s y26 init
+    sealift -s y27 init
+    sealift -s y27 set base tyres 8 --kg 2400
+    sealift -s y27 branch other
+    ln -s y26 plans
+    sealift set base lime 40 --kg 1000
+    sealift branch lean
+    sealift set lean lime 30
+    # strace only slows the job, by 2 s
+    strace -o /dev/null -e inject=renameat:delay_exit=2s:when=1 sealift adopt lean --brief &
+    sleep 1; ln -sfn y27 plans; wait
+    sealift -s y27 list
+
+- Right: y27 keeps its 8 tyres, in base and in other (rules 1 and 5). The job is done in y26, or
+  stops with 3.
+- Seen: it exits with 0 and an ordinary report. y27's base and other now ship 30 lime and no tyres,
+  and y27 has gained a scenario named lean. Its old base is gone for good. y26 is left with a
+  pending.json.
+- Restoring a backup at that moment, by `mv plans old; mv backup plans`, overwrites the backup in
+  the same way.
+- It needs no strace on a larger store: a job that shielded 29 scenarios on 50,000 items took 2 s,
+  and did the same. So did a plain `set` on a base of 1,000,000 items, which also left y26 without
+  the edit that it had called done.
+
+**2. In sticky folders, an adoption by the folders' owner takes colleagues' scenarios away from
+them.** plans and plans/scenarios have mode 3775 and belong to lead, who isn't root. lead and ann
+are in their group, and have umask 002. base is lead's, and ships diesel and lime as in README.md.
+
+    ann:   sealift branch late
+    ann:   sealift set late diesel 950
+    lead:  sealift branch lean
+    lead:  sealift remove lean lime
+    lead:  sealift adopt lean --brief
+    ann:   sealift update late
+    ann:   sealift set late diesel 960
+    ann:   sealift delete late
+
+- Right: ann can still update, edit and delete her own scenario. Or else the adoption is refused
+  with 3, as README.md says of "a job that needs a colleague's layer".
+- Seen: the adoption exits with 0 and calls late unchanged, but late.json now belongs to lead. Each
+  of ann's three commands exits with 3, "plans/scenarios/late.json: access is denied". The same goes
+  for every layer that the job shields or prunes. No figures are lost, and she can `copy` late.
+
+**3. Under the usual umask, the folders' owner can't finish a colleague's job, so nobody else can
+change the store until that colleague is back.** The folders are as in 2, but the umask is 022.
+
+    ann:   sealift branch late
+    ann:   sealift branch v --from late
+    ann:   sealift set v lime 3
+    ann:   strace -o /dev/null -e inject=renameat:signal=KILL:when=2 sealift adopt v
+    lead:  sealift set base lime 41
+
+- Right: lead's command finishes the job and makes the edit, as it does under umask 002. README.md
+  and NOTES.md both say that the job is finished by whoever began it, "or by the folders' owner".
+- Seen: it exits with 3, "plans/scenarios/late.json: access is denied", and so do `branch` and
+  `delete`. The message doesn't say that a job is waiting, and lead may not chmod ann's file. It's
+  the same with mode 2775, though the notes give this limit only for sticky folders.
+
+**4. A killed `copy` or `branch` keeps colleagues from using that name.** This is minor, since the
+message names the cause, and a change by ann or lead clears it. The folders and umask are as in 2.
+
+    ann:   strace -o /dev/null -e inject=renameat2:signal=KILL sealift copy base trial
+    bob:   sealift copy base trial
+
+- Right: it makes trial, which `list` doesn't have. An interrupted command leaves nothing that
+  changes what a later one does (rules 4 and 12).
+- Seen: it exits with 3, `An update is blocked by ".trial.json.….saving~"`, and tells bob to remove
+  that file, which he may not do. `branch trial` fails too. It also happens in folders that aren't
+  sticky, if ann's umask is 077.
+
+### For the owner to decide
+1. **Sharing through a group depends on every planner's umask, which README.md doesn't mention.**
+   Under 022, one colleague's branch of base is enough to refuse everyone else's adoptions into
+   base. Under 077, one `branch` makes even `show base` exit with 3 for everyone else, and they
+   can't `delete` it.
+2. **In folders that aren't sticky, a colleague can delete a scenario that they may not edit.** With
+   ann's late.json at mode 444, bob's `set late` exits with 3, but his `delete late` erases it.
+3. **Changing a held item's quantity also makes its old unit weight a planner's own.** An adoption
+   corrects lime from 1000 kg to 1100, so late holds 1000. After `set late lime 45`, `adopt late`
+   isn't refused, and base's lime weighs 1000 kg again, though nobody chose that weight for late.
+   Unlike 4 in the review above, this undoes an adoption.
+4. **A sheet that's cut short inside its last number loads with no warning.** `lime,45,1000` cut to
+   `lime,45,10` gives lime a weight of 10 kg, since the last row needs no line ending.
