@@ -1,11 +1,7 @@
 # Notes
 
 ## Open questions
-- Should a copy of a plan that's behind be behind too? The ticket for `copy` says that one adoption
-  takes the whole plan into base. But if all of a copy's entries were own, that adoption could put
-  back what an earlier one removed, or take in a contested choice, against rules 3 and 10. So where
-  the original or a layer beneath it is behind on an item, the copy's entry is held or contested,
-  and the copy needs `update`, an edit or `--overwrite` first. Any other copy is adopted at once.
+None.
 
 ## Rules that must always hold
 1. Adopting, updating or deleting a scenario never changes my other scenarios' items or quantities,
