@@ -375,6 +375,20 @@ test "no command passes over a file that it can't read, or writes beside one" wi
   })
 }
 
+fn link_message(file: Str) -> Text {
+  "the store is damaged: {file}: it's a symbolic link, and each layer needs a file of its own"
+}
+
+test "an adoption doesn't change a scenario through a link to the receiver's file" with scenarios {
+  with_plans(() => {
+    expect output("branch trial --from late") == "" and output("set trial diesel 700") == ""
+    file_details.make_symlink("late.json", "plans/scenarios/current.json")
+    was = saved_files("plans")
+    expect_error(each("adopt trial", "delete late"), 3, link_message("current.json"))
+    expect saved_files("plans") == was
+  })
+}
+
 test "other files in the store's folder are left alone" with scenarios {
   with_plans(() => {
     was = output("list")
