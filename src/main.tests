@@ -389,6 +389,77 @@ test "an adoption doesn't change a scenario through a link to the receiver's fil
   })
 }
 
+// One of each kind, all of which succeed on a new copy of the plans.
+const commands_on_plans: List<Text> = [
+  "list",
+  "show late",
+  "diff late",
+  "adopt lean --dry-run",
+  "branch next",
+  "copy lean next",
+  "set late lime 1",
+  "remove late lime",
+  "reset late diesel",
+  "load late sheet.csv",
+  "adopt lean",
+  "update late",
+  "delete lean",
+]
+
+const one_row = "item,quantity,unit_kg\nsalt,5,25\n"
+
+// Every name in a store. A file that's saved again has another Stat, even with the same contents.
+fn listing(folder: Path) -> List<io.Entry> { io.list(folder) + io.list("{folder}/scenarios") }
+
+test "every command refuses a store with a linked layer, wherever the link leads" with scenarios {
+  with_plans(() => {
+    write_file("sheet.csv", one_row)
+    for file in ["plans/scenarios/real", "outside.json"] {
+      write_file(file, `{"parent":"base","entries":{}}`)
+    }
+
+    if each(false, true) { write_file("plans/pending.json", `{"adopt":"lean"}`) }
+    link: Path = each("plans/scenarios/base.json", "plans/scenarios/next.json")
+    io.remove(link)
+    file_details.make_symlink(
+      each("late.json", "next.json", "real", "nothing", "..", "../../outside.json"),
+      link,
+    )
+
+    // A killed save leaves this, and even it has to stay.
+    write_file("plans/scenarios/.late.json.0123456789abcdef.saving~", "")
+    was = listing("plans")
+    for command in commands_on_plans + ["init"] {
+      expect_error(command, 3, link_message(link.display().trim_prefix("plans/scenarios/")))
+    }
+
+    expect listing("plans") == was
+  })
+}
+
+test "whichever files are linked, a report says unchanged just where that's so" with scenarios {
+  with_plans(() => {
+    file = each("late.json", "lean.json", "leaner.json")
+    is_hard = each(false, true)
+    folder = io.Folder.open_to_edit("plans/scenarios")
+    if is_hard {
+      file_details.make_hard_link_in(folder, file, "next.json")
+    } else {
+      file_details.make_symlink_below(folder, "next.json", to: file)
+    }
+
+    names = ["base", "late", "lean", "leaner", "next"]
+    was = names.map(name => run_command("show {name}"))
+    ran = run_command("{each("adopt lean", "adopt leaner", "delete late", "delete lean")} --brief")
+    expect ran.exit_code == if is_hard { 0 } else { 3 }
+    for at, name in names {
+      line = ran.stdout.lines().first_where(line => line.starts_with("{name} "))
+      is_reported = line is some(verdict) and not verdict.ends_with(" unchanged")
+      expect is_reported == (run_command("show {name}") != was[at])
+    }
+  })
+}
+
 test "other files in the store's folder are left alone" with scenarios {
   with_plans(() => {
     was = output("list")
