@@ -23,6 +23,7 @@ None.
     `--overwrite`.
 11. A new copy has exactly the figures of its original.
 12. Copying changes no other scenario, and a kill leaves either the whole copy or none of it.
+13. A command never changes figures that it reports as unchanged.
 
 ## Other rules
 - An entry, removals included, is a planner's *own*, *held* or *contested*. One that an adoption or
@@ -71,8 +72,11 @@ None.
   Until then a colleague can read the store, but can't change it.
 - If any layer is damaged or has lost its parent, every command refuses the store. `init` refuses a
   folder that has a pending.json and no scenarios.
+- If any layer's file is a symbolic link, wherever it leads, every command refuses the store with 3,
+  names that file, and changes nothing. A hard link is a layer like any other, and a save parts it
+  from the file's other names.
 - An adoption, update or deletion that may not save one of its files, such as a write-protected
-  layer, a link, or a colleague's file in a sticky folder, changes nothing and exits with 3. A dry
-  run doesn't check that, so any reader may make one.
+  layer, or a colleague's file in a sticky folder, changes nothing and exits with 3. A dry run
+  doesn't check that, so any reader may make one.
 - A layer's file has to be under 1 GiB, which is as much as the JSON reader takes. An edit, a copy
   or a job that would write a larger one changes nothing, and exits with 3, as does a dry run.

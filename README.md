@@ -121,9 +121,7 @@ Keep the store on a disk with a journal, and use it from one machine. On FAT, a 
 rename can lose the file, and on NFS or SMB the locks may not reach other machines.
 
 ## What's proved
-The proofs are about the layers in memory. That the files end up the same is only tested, and it
-needs each layer to have a file of its own. If one layer's file is a symbolic link to another's, a
-job can change that scenario while reporting it as unchanged (see REVIEWS.md).
+The proofs are about the layers in memory. That the files end up the same is only tested.
 
 After each step of a job, which is an adoption, an update or a deletion:
 - Every scenario has exactly the same items, quantities and unit weights, except the one that
@@ -205,7 +203,7 @@ About the store, where the proofs stop at the calls that read and write files:
   out.
 - The command line, sheets, the files' format, and all that's printed, including a report's
   "changed" and "unchanged". Generated commands are compared with a plain model, src/model.tests.
-- That a damaged store is refused, and a sound one isn't.
+- That a damaged store is refused, as is one with a symbolic link for a layer, and a sound one isn't.
 - That a layer of the largest size reads back, and that a job which would outgrow it is refused
   before it's recorded. test/largest.py tries that at the real size, and skips itself without 3 GiB
   of disk and 10 GiB of memory. test/largest_copy.py does so for a copy, and needs 6 and 16.

@@ -1424,21 +1424,16 @@ test "wherever a job is cut off, the next one starts from all of it or none" wit
 type Plan = base | late | lean | leaner
 
 // What can keep a save from replacing a layer's file, however often it's tried.
-type Obstacle = write_protected(Plan) | linked(Plan) | write_protected_folder
+type Obstacle = write_protected(Plan) | write_protected_folder
 
-const obstacles: List<Obstacle> = Plan.all.map(plan => Obstacle.write_protected(plan))
-  + Plan.all.map(plan => Obstacle.linked(plan))
-  + [Obstacle.write_protected_folder]
+const obstacles: List<Obstacle> =
+  Plan.all.map(plan => Obstacle.write_protected(plan)) + [Obstacle.write_protected_folder]
 
 fn Plan.file(self, folder: Str) -> Text { "{folder}/scenarios/{@name}.json" }
 
 fn Obstacle.put_in_place(self) {
   match self {
     :write_protected(plan) => file_details.chmod("plans/scenarios/{plan.name}.json", 0o444)
-    :linked(plan) => {
-      io.rename("plans/scenarios/{plan.name}.json", "plans/scenarios/real")
-      file_details.make_symlink("real", "plans/scenarios/{plan.name}.json")
-    }
     :write_protected_folder => file_details.chmod("plans/scenarios", 0o555)
   }
 }
@@ -1453,7 +1448,7 @@ test "a job is refused whole if it can't save one of its files, and is otherwise
 
     // As with rm, a file's own protection doesn't keep it from being removed.
     is_in_the_way = match obstacle {
-      :write_protected(plan) | :linked(plan) =>
+      :write_protected(plan) =>
         read_file(plan.file("twin")) is some(saved) and read_file(plan.file("plans")) != saved
       :write_protected_folder => saved_files("twin") != saved_files("plans")
     }

@@ -6,6 +6,7 @@
 // memory, and the next writer takes them on the disk. Figures would be right without that record,
 // but an abandoned shield would stop a branch from following later edits of its parent.
 import file_changes
+import file_details
 import io
 import json
 import unix { FileControl }
@@ -172,8 +173,8 @@ fn lock(folder: Path, shared: Bool) -> io.Lock {
 fn recover(folder: Path) -> Tree {
   claim before finish(_, _, job) { last pending_job returned some(found) and found == job }
 
-  _ = file_changes.remove_temps("{folder}/scenarios")
   var tree = load(folder)
+  _ = file_changes.remove_temps("{folder}/scenarios")
   if pending_job(folder) is some(job) { _ = finish(folder, edit tree, job) }
   tree
 }
@@ -228,6 +229,12 @@ fn layer_names(folder: Path) -> List<Name> {
   for file in io.list_names("{folder}/scenarios") {
     if file.starts_with(".") { continue }  // A save in progress has a hidden name.
     stem = file.strip_suffix(extension) else continue
+
+    // A link's figures would change with the file that it leads to, which may be another layer's.
+    if file_details.metadata("{folder}/scenarios/{file}", follow: false)?.kind is some(:link) {
+      fail Problem.damaged(file, "it's a symbolic link, and each layer needs a file of its own")
+    }
+
     names.push(Name.of(stem) else fail Problem.damaged(file, "that isn't a scenario's name"))
   }
 
