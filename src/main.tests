@@ -1513,6 +1513,32 @@ test "a sheet that's slow to arrive holds nobody up, and loses no edit" with sce
   })
 }
 
+// Makes the store y27, which has the names that the plans have, but other figures.
+fn make_next_year() {
+  for command in ["init", "set base tyres 8 --kg 2400", "branch late", "branch lean"] {
+    expect output("--store y27 {command}") == ""
+  }
+}
+
+test "an adoption leaves alone the store that its link is pointed at meanwhile" with scenarios {
+  with_empty_machine(() => {
+    make_plans("y26")
+    make_next_year()
+    file_details.make_symlink("y26", "plans")
+    (lean, was) = (output("show lean"), output("--store y27 list"))
+
+    set_disk_fault(:slow(1s))
+    adoption = start_command("adopt lean")
+    wait(4500ms)
+    expect read_file("y26/pending.json") is not none
+    io.remove("plans", durable: false)
+    file_details.make_symlink("y27", "plans")
+
+    expect adoption.wait_for_exit(5m) == 0
+    expect output("--store y27 list") == was and output("--store y26 show base") == lean
+  })
+}
+
 test "two edits at once are both kept" with scenarios {
   with_plans(() => check_concurrent("set lean diesel 600", "remove lean tyres", reads: reads))
 }
