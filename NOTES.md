@@ -23,7 +23,7 @@ None.
     `--overwrite`.
 11. A new copy has exactly the figures of its original.
 12. Copying changes no other scenario, and a kill leaves either the whole copy or none of it.
-13. A command never changes figures that it reports as unchanged.
+13. A command never changes a second store, or figures that it reports as unchanged.
 
 ## Other rules
 - An entry, removals included, is a planner's *own*, *held* or *contested*. One that an adoption or
@@ -65,6 +65,9 @@ None.
   around a cell or a column's name are ignored, and so are other columns.
 - Base can't be adopted, updated or deleted.
 - A store is used from one machine. A command waits for as long as another one holds it.
+- A command works on the store that its path named when it began, even if the path comes to name
+  another while it runs, or waits for its turn or its sheet. The path may be a link. The folder of
+  scenarios may be one that stays inside the store, and pending.json may not be one.
 - A recorded job is never given up, since readers have seen it as done. One that can't be finished
   stops every change until the cause is mended. One that an older program recorded is finished by
   today's rules, so its remaining steps may contest entries.

@@ -102,6 +102,9 @@ rename, with syncs in between. Commands take turns by `flock`. An adoption has t
 
 An update shields the scenario's children, changes the scenario in one write, and then prunes them.
 
+A command opens the store's folders once, and reaches every file through them. So if the store is
+moved, or a link to it is repointed, a command that has begun finishes in the one that it opened.
+
 Once it's known that the job's files fit and may be written, the job is recorded in
 plans/pending.json. If it's cut off after that, readers see it as done, and the next command that
 changes the store finishes it. If that fails, as on a full disk, mend the cause that its message
@@ -199,6 +202,8 @@ About the store, where the proofs stop at the calls that read and write files:
 - That a job which may not write one of its files is refused whole, and that on a disk that ignores
   case, a new scenario never takes another's file. Both are tried on a simulated disk.
   test/sticky.py tries sticky folders on the real one. It needs root, and skips itself otherwise.
+- That a command reads and changes just one store, if that's replaced at any of its file operations.
+  test/replaced.py tries a command that's waiting, on the real disk.
 - That commands which run at once act as if they took turns, and that readers can't keep a writer
   out.
 - The command line, sheets, the files' format, and all that's printed, including a report's

@@ -11,8 +11,12 @@ import ./store
 import ./tree { Name, Refusal, base }
 
 // Only these call the saves, so no layer gets past their limit on its size.
-claim never uses io.save except [store.save_layer, store.record]
-claim never uses io.save_new except [store.save_new_layer]
+claim never uses io.Folder.save except [store.save_layer, store.record]
+claim never uses io.Folder.save_new except [store.save_new_layer]
+
+// Nothing is saved by a path, which might have come to name another store.
+claim never uses io.save
+claim never uses io.save_new
 
 // An entry is only ever changed by one of the proved edits, each of which says when it's refused.
 claim never uses tree.Tree.put except [edits.set, edits.remove, edits.exclude, edits.reset]
@@ -95,51 +99,63 @@ fn run(folder: Path, command: Command) {
     }
   }
 
+  // All of a command is done in one open store, even if it first has to wait for its sheet.
+  claim store.open.calls.size + store.open_or_create.calls.size <= 1
+
+  plans = open_store(folder, command)
   match command {
-    :init => store.create(folder)
-    :branch(name, options) => store.change_layer(folder, name, (edit tree) => {
+    :init => store.init(plans)
+    :branch(name, options) => store.change_layer(plans, name, (edit tree) => {
       edits.branch(edit tree, name, options.from)
     })
-    :copy(source, name) => store.change_layer(folder, name, (edit tree) => {
+    :copy(source, name) => store.change_layer(plans, name, (edit tree) => {
       edits.copy_scenario(edit tree, source, name)
     })
-    :set(name, item, quantity, weight) => store.change_layer(folder, name, (edit tree) => {
+    :set(name, item, quantity, weight) => store.change_layer(plans, name, (edit tree) => {
       edits.set(edit tree, name, item, quantity, weight.kg)
     })
     :remove(name, item) =>
-      store.change_layer(folder, name, (edit tree) => { edits.remove(edit tree, name, item) })
+      store.change_layer(plans, name, (edit tree) => { edits.remove(edit tree, name, item) })
     :reset(name, item) =>
-      store.change_layer(folder, name, (edit tree) => { edits.reset(edit tree, name, item) })
+      store.change_layer(plans, name, (edit tree) => { edits.reset(edit tree, name, item) })
     :load(name, file) => {
       // This is read before the store is locked, so that a slow pipe holds nobody else up.
       text = read_sheet(file)
-      store.change_layer(folder, name, (edit tree) => sheet.apply(edit tree, name, text))
+      store.change_layer(plans, name, (edit tree) => sheet.apply(edit tree, name, text))
     }
     :show(name) => {
-      tree = store.read(folder)
+      tree = store.read(plans)
       tree.check_has(name)
       print(report.manifest(tree, name))
     }
     :diff(name) => {
-      tree = store.read(folder)
+      tree = store.read(plans)
       tree.check_has(name)
       print(report.differences(tree, name))
     }
-    :list => print(report.overview(store.read(folder)))
+    :list => print(report.overview(store.read(plans)))
     :adopt(name, reporting, adopting) =>
-      run_job(folder, :adopt(name), reporting, may_overwrite: adopting.overwrite)
+      run_job(plans, :adopt(name), reporting, may_overwrite: adopting.overwrite)
     :update(name, reporting, updating) =>
-      run_job(folder, :update(name, updating.keep), reporting, may_overwrite: false)
-    :delete(name, reporting) => run_job(folder, :delete(name), reporting, may_overwrite: false)
+      run_job(plans, :update(name, updating.keep), reporting, may_overwrite: false)
+    :delete(name, reporting) => run_job(plans, :delete(name), reporting, may_overwrite: false)
+  }
+}
+
+fn open_store(folder: Path, command: Command) -> store.Store {
+  if command is :init { return store.open_or_create(folder) }
+  store.open(folder) catch e {
+    if command is :load(_, file) { _ = read_sheet(file) }  // If both fail, the sheet is reported.
+    fail e
   }
 }
 
 // The store is unlocked again before the report is printed, so a pager holds nobody up.
-fn run_job(folder: Path, job: Job, reporting: Reporting, may_overwrite: Bool) {
+fn run_job(plans: store.Store, job: Job, reporting: Reporting, may_overwrite: Bool) {
   outcome = if reporting.dry_run {
-    store.preview(folder, job, may_overwrite)
+    store.preview(plans, job, may_overwrite)
   } else {
-    store.carry_out(folder, job, may_overwrite)
+    store.carry_out(plans, job, may_overwrite)
   }
 
   if reporting.dry_run { print("dry run: nothing is saved\n\n") }

@@ -1599,6 +1599,17 @@ test "whenever its store is replaced, a command reads and changes just one of th
   })
 }
 
+test "a store's folder of scenarios may be a link to another inside it" with scenarios {
+  with_plans(() => {
+    lean = output("show lean")
+    io.rename("plans/scenarios", "plans/real")
+    file_details.make_symlink("real", "plans/scenarios")
+    _ = output("adopt lean")
+    expect output("show base") == lean
+    expect_error("init", 3, "there's already a store here")
+  })
+}
+
 test "a command that waits for a lock or a sheet keeps to the store that it began on"
     with scenarios {
   with_plans(() => {

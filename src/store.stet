@@ -6,7 +6,7 @@
 // memory, and the next writer takes them on the disk. Figures would be right without that record,
 // but an abandoned shield would stop a branch from following later edits of its parent.
 import file_changes
-import file_details
+import file_trees
 import io
 import json
 import unix { FileControl }
@@ -34,26 +34,57 @@ pub Problem is Shown {
 const extension = ".json"
 const pending_file = "pending.json"
 
-// Makes a store with an empty base.
-pub fn create(folder: Path) {
-  io.make_folders(folder)
-  io.make_folders("{folder}/scenarios")
-  _lock = lock(folder, shared: false)
-  if not layer_names(folder).is_empty() { fail Problem.store_exists }
-  if io.exists("{folder}/{pending_file}") {
+// A store's two folders, held open. Files are only reached through these, so a command keeps to one
+// store even if its path comes to name another.
+pub type Store { top: io.Folder, scenarios: io.Folder }
+
+pub fn open(path: Path) -> Store {
+  claim never uses files except [files.read, io.Folder.open_to_edit]
+
+  top = io.Folder.open_to_edit(path) catch io.Error { reason: :missing | :not_folder, .. } {
+    fail Problem.no_store
+  }
+
+  if not top.exists("scenarios") { fail Problem.no_store }
+  Store { scenarios: open_scenarios(top, path), top }
+}
+
+// Like `open`, but makes the folders if they're missing.
+pub fn open_or_create(path: Path) -> Store {
+  top = io.Folder.open_or_create(path)
+  if not top.exists("scenarios") { top.make_folders("scenarios") }
+  top.sync()  // An interrupted run may have made that folder, and not synced it.
+  Store { scenarios: open_scenarios(top, path), top }
+}
+
+// The scenarios' folder may be a link to another one inside the store. `path` only serves to learn
+// that one's name, which is then opened below `top`.
+fn open_scenarios(top: io.Folder, path: Path) -> io.Folder {
+  top.subfolder("scenarios") catch io.Error { reason: :link, .. } {
+    target = io.real_path("{path}/scenarios")
+    below = target.strip_prefix("{io.real_path(path)}/") else fail top.error("scenarios", :denied)
+    top.subfolder(below)
+  }
+}
+
+// Gives a new store its empty base.
+pub fn init(store: Store) {
+  _lock = lock(store, shared: false)
+  if not layer_names(store).is_empty() { fail Problem.store_exists }
+  if store.top.exists(pending_file) {
     fail Problem.damaged(pending_file, "its scenarios are missing")
   }
 
-  save_new_layer(folder, base, Layer { parent: none, entries: Map() })
+  save_new_layer(store, base, Layer { parent: none, entries: Map() })
 }
 
 // Returns all the scenarios as they were at one moment. It changes no file.
-pub fn read(folder: Path) -> Tree {
-  claim never uses files except [files.read, io.lock, io.sync]
+pub fn read(store: Store) -> Tree {
+  claim never uses files except [files.read, io.Folder.lock, io.Folder.sync]
 
-  _lock = lock(folder, shared: true)
-  var tree = load(folder)
-  if pending_job(folder) is some(job) {
+  _lock = lock(store, shared: true)
+  var tree = load(store)
+  if pending_job(store) is some(job) {
     resume(edit tree, job, (_, _) => {})
   }
 
@@ -61,19 +92,19 @@ pub fn read(folder: Path) -> Tree {
 }
 
 // Lets `change` add or edit the layer `name`, and saves that layer.
-pub fn change_layer<E>(folder: Path, name: Name, change: fn(edit Tree) fails E) {
+pub fn change_layer<E>(store: Store, name: Name, change: fn(edit Tree) fails E) {
   claim if succeeds { is_nothing_pending() }
 
-  _lock = lock(folder, shared: false)
-  var tree = recover(folder)
+  _lock = lock(store, shared: false)
+  var tree = recover(store)
   is_new = not tree.has(name)
   change(edit tree)
   layer = tree.layers[name]
-  if is_new { save_new_layer(folder, name, layer) } else { save_layer(folder, name, layer) }
+  if is_new { save_new_layer(store, name, layer) } else { save_layer(store, name, layer) }
 }
 
 // Adopts, updates or deletes a scenario.
-pub fn carry_out(folder: Path, job: Job, may_overwrite: Bool) -> Outcome {
+pub fn carry_out(store: Store, job: Job, may_overwrite: Bool) -> Outcome {
   // One job's record never replaces that of another, which would then never be finished.
   claim before record(_, _) { is_nothing_pending() }
 
@@ -85,32 +116,32 @@ pub fn carry_out(folder: Path, job: Job, may_overwrite: Bool) -> Outcome {
   // A job isn't recorded if it's too large ever to be finished, or may not save one of its files.
   claim before record(_, _) { check_fits returned _ and check_may_save returned _ }
 
-  _lock = lock(folder, shared: false)
-  before = recover(folder)
+  _lock = lock(store, shared: false)
+  before = recover(store)
   job.check_new(before, may_overwrite)
-  check_fits(folder, before, job, json.max_size)
-  check_may_save(folder, before, job)
+  check_fits(store.scenarios.name, before, job, json.max_size)
+  check_may_save(store, before, job)
 
-  record(folder, job)
+  record(store, job)
   var after = copy before
-  steps = finish(folder, edit after, job) catch io.Error(error) { fail Problem.unfinished(error) }
+  steps = finish(store, edit after, job) catch io.Error(error) { fail Problem.unfinished(error) }
   Outcome { before, steps, after }
 }
 
 // Works out what `carry_out` would do, and writes nothing.
-pub fn preview(folder: Path, job: Job, may_overwrite: Bool) -> Outcome {
+pub fn preview(store: Store, job: Job, may_overwrite: Bool) -> Outcome {
   // It sees the store only as every other reader does.
   claim never uses files except [read]
 
-  before = read(folder)
+  before = read(store)
   job.check_new(before, may_overwrite)
-  check_fits(folder, before, job, json.max_size)
+  check_fits(store.scenarios.name, before, job, json.max_size)
   job.rehearse(before)
 }
 
 // Fails if the job would write a layer of more than `max_bytes`. That has to be known before the
 // job is recorded, or every later writer would try to finish it, and fail.
-fn check_fits(folder: Path, tree: Tree, job: Job, max_bytes: Int) {
+fn check_fits(folder: Str, tree: Tree, job: Job, max_bytes: Int) {
   // A step only writes items that two layers mention, so nearly every store can skip the rehearsal.
   if tree.layers.all((_, layer) => 2 * size_bound(layer) <= max_bytes) { return }
 
@@ -125,21 +156,20 @@ fn check_fits(folder: Path, tree: Tree, job: Job, max_bytes: Int) {
 // Fails if the system won't let the job save one of its files, as when that's write-protected. It
 // begins each save and then drops it, and asks about the rename or removal that would end the step.
 // So it meets the same rules that the real one will.
-fn check_may_save(folder: Path, tree: Tree, job: Job) {
+fn check_may_save(store: Store, tree: Tree, job: Job) {
   claim never uses file_changes.PendingFile.commit
 
-  scenarios = io.Folder.open_to_edit("{folder}/scenarios")
   var rehearsal = copy tree
   job.run(edit rehearsal, (_, step) => {
-    file = "{step.name}{extension}"
-    check_may_unlink(scenarios, file)
+    file = layer_file(step.name)
+    check_may_unlink(store.scenarios, file)
 
     // A file that's write-protected may still be removed.
     options = file_changes.SaveOptions {
       overwrite: if step.action is :erase { :anything } else { :writable },
     }
 
-    file_changes.with_uncommitted_file_in(scenarios, file, options, _ => {})
+    file_changes.with_uncommitted_file_in(store.scenarios, file, options, _ => {})
   })
 }
 
@@ -163,37 +193,48 @@ fn size_bound(layer: Layer) -> Int {
 
 // Takes an flock, which the kernel releases if the process dies. Everyone first passes a gate,
 // which a writer holds shut while it waits, so that a stream of readers can't keep it out for ever.
-fn lock(folder: Path, shared: Bool) -> io.Lock {
-  if not io.exists("{folder}/scenarios") { fail Problem.no_store }
-  _gate = io.lock("{folder}/", shared: shared)
-  io.lock("{folder}/scenarios/", shared: shared)
+fn lock(store: Store, shared: Bool) -> io.Lock {
+  _gate = store.top.lock(shared: shared)
+  store.scenarios.lock(shared: shared)
 }
 
 // Loads the store for a writer, and finishes what an earlier run left undone.
-fn recover(folder: Path) -> Tree {
+fn recover(store: Store) -> Tree {
   claim before finish(_, _, job) { last pending_job returned some(found) and found == job }
 
-  var tree = load(folder)
-  _ = file_changes.remove_temps("{folder}/scenarios")
-  if pending_job(folder) is some(job) { _ = finish(folder, edit tree, job) }
+  var tree = load(store)
+  remove_drafts(store)
+  if pending_job(store) is some(job) { _ = finish(store, edit tree, job) }
   tree
 }
 
+// Removes the hidden files that killed saves left. None is in use, since this run holds the store.
+fn remove_drafts(store: Store) {
+  for file in store.scenarios.list_names() {
+    if not file_trees.is_unfinished(file) or store.scenarios.stat(file)?.kind is not some(:file) {
+      continue
+    }
+
+    // A colleague's has to stay, if the folder is sticky.
+    store.scenarios.remove(file, durable: false) catch io.Error { reason: :denied, .. } {}
+  }
+}
+
 // Takes the recorded job's remaining steps on the disk, and then removes the record.
-fn finish(folder: Path, edit tree: Tree, job: Job) -> List<Step> {
+fn finish(store: Store, edit tree: Tree, job: Job) -> List<Step> {
   claim if succeeds { resume(job: job) returned _ }
 
   var steps = List<Step>()
   resume(edit tree, job, (stage, step) => {
     match stage.layers.get(step.name) {
-      some(layer) => save_layer(folder, step.name, layer)
-      none => io.remove(layer_path(folder, step.name))
+      some(layer) => save_layer(store, step.name, layer)
+      none => store.scenarios.remove(layer_file(step.name))
     }
 
     steps.push(step)
   })
 
-  io.remove("{folder}/{pending_file}")
+  store.top.remove(pending_file)
   steps
 }
 
@@ -212,26 +253,24 @@ fn resume<E>(edit tree: Tree, job: Job, save: fn(Tree, Step) fails E) {
 // Whether this run has looked for an earlier job's record, and finished the job if there was one.
 spec fn is_nothing_pending() -> Bool { last pending_job returned none or finish returned _ }
 
-fn record(folder: Path, job: Job) { io.save("{folder}/{pending_file}", "{json.encode(job)}\n") }
+fn record(store: Store, job: Job) { store.top.save(pending_file, "{json.encode(job)}\n") }
 
-fn pending_job(folder: Path) -> Job? {
-  contents = io.read("{folder}/{pending_file}") catch io.Error { reason: :missing, .. } {
-    return none
-  }
+fn pending_job(store: Store) -> Job? {
+  contents = store.top.read(pending_file) catch io.Error { reason: :missing, .. } { return none }
 
   json.decode_saved<Job>(contents) catch e { fail Problem.damaged(pending_file, "{e}") }
 }
 
-fn layer_path(folder: Path, name: Name) -> Path { "{folder}/scenarios/{name}{extension}" }
+fn layer_file(name: Name) -> Text { "{name}{extension}" }
 
-fn layer_names(folder: Path) -> List<Name> {
+fn layer_names(store: Store) -> List<Name> {
   var names = List<Name>()
-  for file in io.list_names("{folder}/scenarios") {
+  for file in store.scenarios.list_names() {
     if file.starts_with(".") { continue }  // A save in progress has a hidden name.
     stem = file.strip_suffix(extension) else continue
 
     // A link's figures would change with the file that it leads to, which may be another layer's.
-    if file_details.metadata("{folder}/scenarios/{file}", follow: false)?.kind is some(:link) {
+    if store.scenarios.stat(file)?.kind is some(:link) {
       fail Problem.damaged(file, "it's a symbolic link, and each layer needs a file of its own")
     }
 
@@ -241,7 +280,7 @@ fn layer_names(folder: Path) -> List<Name> {
   names
 }
 
-fn load(folder: Path) -> Tree {
+fn load(store: Store) -> Tree {
   // No layer that was listed is passed over.
   claim if succeeds {
     last layer_names returned names and every name in names { result.has(name) }
@@ -249,14 +288,14 @@ fn load(folder: Path) -> Tree {
 
   // An interrupted run may have renamed a file without syncing. Nothing may be shown or built on
   // that until it's durable, or a power cut could take back what someone has already relied on.
-  io.sync(folder)
-  io.sync("{folder}/scenarios")
+  store.top.sync()
+  store.scenarios.sync()
 
   var layers = Map<Name, Layer>()
-  for name in layer_names(folder) {
-    contents = io.read(layer_path(folder, name))
+  for name in layer_names(store) {
+    contents = store.scenarios.read(layer_file(name))
     layers[name] = json.decode_saved<Layer>(contents) catch e {
-      fail Problem.damaged("{name}{extension}", "{e}")
+      fail Problem.damaged(layer_file(name), "{e}")
     }
   }
 
@@ -275,7 +314,7 @@ fn stack(take layers: Map<Name, Layer>) -> Tree {
   for name, layer in layers { children.get_or_insert(layer.parent, []).push(name) }
 
   if layers.get(base) is none or layers[base].parent is not none {
-    fail Problem.damaged("{base}{extension}", "it's missing, or has a parent")
+    fail Problem.damaged(layer_file(base), "it's missing, or has a parent")
   }
 
   var tree = Tree.empty(), waiting: List<Name> = [base]
@@ -293,32 +332,35 @@ fn stack(take layers: Map<Name, Layer>) -> Tree {
   }
 
   if layers.keys().min() is some(stray) {
-    fail Problem.damaged("{stray}{extension}", "its parents don't lead down to {base}")
+    fail Problem.damaged(layer_file(stray), "its parents don't lead down to {base}")
   }
 
   tree
 }
 
-fn save_layer(folder: Path, name: Name, layer: Layer) {
+fn save_layer(store: Store, name: Name, layer: Layer) {
   // A larger file could be written but never read back, which would lock everyone out.
-  claim before io.save(_, contents, _) { contents.size <= json.max_size }
+  claim before io.Folder.save(_, _, contents, _, _) { contents.size <= json.max_size }
 
-  io.save(layer_path(folder, name), encode(folder, name, layer, json.max_size))
+  store.scenarios.save(layer_file(name), encode(store.scenarios.name, name, layer, json.max_size))
 }
 
 // This never replaces a file. On a disk that ignores case, a new name may be another layer's.
-fn save_new_layer(folder: Path, name: Name, layer: Layer) {
-  claim before io.save_new(_, contents, _) { contents.size <= json.max_size }
+fn save_new_layer(store: Store, name: Name, layer: Layer) {
+  claim before io.Folder.save_new(_, _, contents, _, _) { contents.size <= json.max_size }
 
-  contents = encode(folder, name, layer, json.max_size)
-  io.save_new(layer_path(folder, name), contents) catch io.Error { reason: :exists, .. } {
+  contents = encode(store.scenarios.name, name, layer, json.max_size)
+  store.scenarios.save_new(layer_file(name), contents) catch io.Error { reason: :exists, .. } {
     fail Refusal.name_alike(name)
   }
 }
 
-// Returns the contents of a layer's file.
-fn encode(folder: Path, name: Name, layer: Layer, max_bytes: Int) -> Text {
+// Returns the contents of a layer's file. `folder` is only for the message.
+fn encode(folder: Str, name: Name, layer: Layer, max_bytes: Int) -> Text {
   contents = "{json.encode(layer)}\n"
-  if contents.size > max_bytes { fail io.error(layer_path(folder, name), :too_large) }
+  if contents.size > max_bytes {
+    fail io.Error { path: "{folder}/{layer_file(name)}", reason: :too_large }
+  }
+
   contents
 }
