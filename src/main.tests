@@ -699,6 +699,71 @@ test "--overwrite adopts held and contested entries too, as the receiver's own" 
   })
 }
 
+fn weight_message(item: Str, kind: Str, here: Str, inherited: Str) -> Text {
+  "{item} is {kind} in late at {here} kg a unit, but its parent has {inherited} kg, "
+    + "so it needs a unit weight"
+}
+
+test "a quantity alone doesn't bring back a corrected weight, as in the owner's example"
+    with scenarios {
+  with_empty_machine(() => {
+    for (name, layer) in [
+      (
+        "base",
+        `{"entries":{"diesel":{"carried":{"quantity":900,"unit_kg":180.000}},"lime":{"carried":{"quantity":40,"unit_kg":1000.000}},"rope":{"carried":{"quantity":4,"unit_kg":12.500}}}}`,
+      ),
+      (
+        "fix",
+        `{"parent":"base","entries":{"diesel":{"carried":{"quantity":700,"unit_kg":180.000}},"lime":{"carried":{"quantity":40,"unit_kg":1100.000}},"rope":{"carried":{"quantity":4,"unit_kg":13.000}}}}`,
+      ),
+      ("late", `{"parent":"base","entries":{"rope":{"carried":{"quantity":6,"unit_kg":12.500}}}}`),
+    ] {
+      write_file("plans/scenarios/{name}.json", "{layer}\n")
+    }
+
+    expect output("adopt fix --brief") == """
+      shield late
+      fold base
+      prune fix
+
+      scenario   kg before    kg after  figures
+      base      202050.000  170052.000  changed
+      fix       170052.000  170052.000  unchanged
+      late      202075.000  202075.000  unchanged
+
+      """
+    was = saved_files("plans")
+    expect_error("set late lime 45", 1, weight_message("lime", "held", "1000.000", "1100.000"))
+    write_file("late.csv", "item,quantity,unit_kg\nsalt,2,25\nrope,7,\n")
+    rope = weight_message("rope", "contested", "12.500", "13.000")
+    expect_error("load late late.csv", 1, "{rope}, on line 3")
+    expect saved_files("plans") == was
+
+    write_file("late.csv", "quantity,item,unit_kg\n950,diesel,\n45,lime,1100\n5,\"bolts, M12\",2\n")
+    expect output("load late late.csv") == ""
+    expect output("diff late") == """
+      item               inherited              here
+      bolts, M12              none      5 x 2.000 kg
+      diesel      700 x 180.000 kg  950 x 180.000 kg
+      lime        40 x 1100.000 kg  45 x 1100.000 kg
+      rope           4 x 13.000 kg     6 x 12.500 kg  contested
+
+      """
+    expect output("set late rope 6 --kg 12.5") == ""
+    expect output("adopt late --brief") == """
+      shield fix
+      fold base
+      prune late
+
+      scenario   kg before    kg after  figures
+      base      170052.000  220585.000  changed
+      fix       170052.000  170052.000  unchanged
+      late      220585.000  220585.000  unchanged
+
+      """
+  })
+}
+
 test "a store from before there were holds goes through the owner's example" with scenarios {
   with_empty_machine(() => {
     for (name, layer) in [
