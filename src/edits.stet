@@ -162,11 +162,21 @@ fn copied_kind(tree: Tree, source: Name, item: Item) -> Kind {
   :own
 }
 
-// Without a `unit_kg`, the item keeps the weight that it has in this scenario.
+// Without a `unit_kg`, the item keeps the weight that it has in this scenario, unless that's in
+// doubt.
 pub fn set(edit tree: Tree, name: Name, item: Item, quantity: Quantity, unit_kg: Kilograms?) {
   claim fails
     == (not (old tree).has(name)
-      or (unit_kg is none and (old tree).resolved(name, item) is :removed))
+      or (unit_kg is none and (old tree).resolved(name, item) is :removed)
+      or (unit_kg is none and is_weight_in_doubt(old tree, name, item)))
+
+  // A quantity alone never makes a weight a planner's own that wasn't, where the parent has
+  // another.
+  claim if succeeds and unit_kg is none and not (old tree).is_own(name, item) {
+    if (old tree).beneath((old tree).layers[name].parent, item) is :carried(inherited) {
+      tree.resolved(name, item) is :carried(line) and line.unit_kg == inherited.unit_kg
+    }
+  }
 
   // A weight that's given always wins. Otherwise it's this scenario's own, and not its parent's.
   claim if succeeds {
@@ -183,6 +193,15 @@ pub fn set(edit tree: Tree, name: Name, item: Item, quantity: Quantity, unit_kg:
   weight =
     unit_kg else tree.find(name, item).line()?.unit_kg else fail Refusal.no_weight(name, item)
   tree.put(name, item, :carried(Line { quantity, unit_kg: weight }))
+}
+
+// Whether the scenario's entry is held or contested, and its parent ships the item at another
+// weight.
+spec fn is_weight_in_doubt(tree: Tree, name: Name, item: Item) -> Bool {
+  tree.is_unsettled(name, item)
+    and tree.resolved(name, item) is :carried(here)
+    and tree.beneath(tree.layers.get(name)?.parent, item) is :carried(inherited)
+    and here.unit_kg != inherited.unit_kg
 }
 
 pub fn remove(edit tree: Tree, name: Name, item: Item) {

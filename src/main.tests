@@ -5,7 +5,7 @@ import server/scenarios {
   CommandResult, HostProcess, check_all_or_nothing, check_concurrent, main_host, power_loss,
   read_file, remove_file, run_command, set_disk_fault, start_command, wait, write_file,
 }
-import ./model { Good, Model, Request, Scenario, Side }
+import ./model { Good, Model, Request, Row, Scenario, Side }
 
 // Runs a command that has to succeed, and returns what it prints.
 fn output(command: Str) -> Text {
@@ -1848,6 +1848,38 @@ test "a copy agrees with the model, and is behind only if a layer that it came f
     if plain.stack(source).all(layer => not behind.has(layer.name)) {
       _ = output("adopt d")
       expect output("show base") == wanted
+    }
+  })
+}
+
+// Few generated edits leave out the weight of a held or contested item, so this gives each item of
+// each scenario a quantity alone.
+test "a quantity alone agrees with the model, whatever entry it meets" (
+  requests: FewRequests,
+  is_sheet: Bool,
+) with scenarios {
+  with_empty_machine(() => {
+    expect output("init") == ""
+    var plain = Model.new()
+    for request in lead_in(true) + requests {
+      _ = run_command(request.arguments(), input: request.input())
+      plain = plain.after(request) else continue
+    }
+
+    for name in plain.names().reversed() {
+      for good in Good.all {
+        request: Request = if is_sheet {
+          :load(name, [Row { good, count: 1, packing: none }])
+        } else {
+          :set(name, good, 1, none)
+        }
+
+        ran = run_command(request.arguments(), input: request.input())
+        expect ran.exit_code == if plain.after(request) is none { 1 } else { 0 }
+        plain = plain.after(request) else continue
+      }
+
+      expect single_spaced(output("diff {name.name}")) == plain.diff(name)
     }
   })
 }

@@ -115,6 +115,12 @@ fn Model.write(edit self, name: Scenario, good: Good, figures: Figures, mark: Ma
 
 fn Model.set(edit self, name: Scenario, good: Good, count: Count, packing: Packing?) -> Bool {
   kept: Packing? = if @figures(name, good) is :shipped(_, had) { had } else { none }
+  if packing is none and @is_marked(name, good) {
+    if @figures(@sheets[name].parent, good) is :shipped(_, theirs) and kept != theirs {
+      return false
+    }
+  }
+
   @write(name, good, :shipped(count, packing else kept else return false))
   true
 }
