@@ -24,6 +24,8 @@ None.
 11. A new copy has exactly the figures of its original.
 12. Copying changes no other scenario, and a kill leaves either the whole copy or none of it.
 13. A command never changes a second store, or figures that it reports as unchanged.
+14. Choosing only a quantity never makes a held or contested unit weight my own, where the parent
+    has another.
 
 ## Other rules
 - An entry, removals included, is a planner's *own*, *held* or *contested*. One that an adoption or
@@ -38,6 +40,9 @@ None.
     contested, even with the same figures. An entry that's handed to a child keeps its kind.
 - A `set`, `remove` or sheet row that succeeds makes a held or contested entry own, even with the
   same figures. `remove` fails on a removal, as on any item that isn't shipped, and so leaves it.
+- A `set` without `--kg`, or a sheet row with an empty unit_kg, is refused if that scenario's entry
+  is held or contested, and its parent ships the item at another unit weight. The message names the
+  item and both weights. Any weight may be given, even the one that the entry has.
 - A scenario is *behind* if it has a held or contested entry that differs from what it inherits.
   `adopt` refuses it without `--overwrite`.
 - `update` drops a scenario's held entries, and keeps its own. It's refused if a contested entry

@@ -75,7 +75,8 @@ You can also settle one item at a time. Unlike an update, an edit reaches the sc
 marks no conflict there. Either:
 - `reset` it, to follow the parent, or
 - choose its figures, even the same ones, with `set`, `remove` or a sheet. To keep a removal, use a
-  sheet's `removed` row, since `remove` needs an item that's shipped.
+  sheet's `removed` row, since `remove` needs an item that's shipped. If the parent ships the item
+  at another unit weight, a quantity alone is refused: say which is right, with `--kg` or in unit_kg.
 
 `adopt late --overwrite` adopts the held and contested entries as they are.
 
@@ -162,7 +163,8 @@ About edits and figures:
   and isn't behind. Each figure in which they differ is then an own entry.
 - A scenario counts as behind just when a held or contested entry differs from its parent.
 - `set` gives the item the quantity and unit weight that were asked for. With no weight, it keeps
-  the one that the item has in that scenario.
+  the one that the item has in that scenario. That never makes a held or contested weight a
+  planner's own where the parent has another.
 - Resolving a scenario takes each item from the nearest layer that mentions it.
 - A cargo's total weight is the exact sum of its lines.
 

@@ -190,9 +190,31 @@ pub fn set(edit tree: Tree, name: Name, item: Item, quantity: Quantity, unit_kg:
   }
 
   tree.check_has(name)
+  if unit_kg is none { check_may_keep_weight(tree, name, item) }
   weight =
     unit_kg else tree.find(name, item).line()?.unit_kg else fail Refusal.no_weight(name, item)
   tree.put(name, item, :carried(Line { quantity, unit_kg: weight }))
+}
+
+// Fails if only a planner can say whether the scenario's unit weight or its parent's is right.
+fn check_may_keep_weight(tree: Tree, name: Name, item: Item) {
+  require tree.has(name)
+  claim fails == is_weight_in_doubt(tree, name, item)
+
+  layer = tree.layers[name]
+  entry = layer.entries.get(item) else return
+  if entry.kind is :own { return }
+  :carried(here) = entry.figures else return
+  :carried(inherited) = tree.find(layer.parent, item) else return
+  if here.unit_kg != inherited.unit_kg {
+    fail Refusal.two_weights(
+      name,
+      item,
+      entry.kind,
+      here: here.unit_kg,
+      inherited: inherited.unit_kg,
+    )
+  }
 }
 
 // Whether the scenario's entry is held or contested, and its parent ships the item at another

@@ -2,7 +2,7 @@
 part tree_proofs
 
 import json { Json }
-import ./cargo { Cargo, Item, Line, is_plain_name }
+import ./cargo { Cargo, Item, Kilograms, Line, is_plain_name }
 
 // A scenario's name is also its file's. Linux allows that 255 bytes, of which ".json" takes five.
 pub type Name = Text
@@ -66,6 +66,7 @@ pub type Refusal =
   | no_item(Name, Item)
   | nothing_to_remove(Name, Item)
   | no_weight(Name, Item)
+  | two_weights(Name, Item, Kind, here: Kilograms, inherited: Kilograms)
   | behind(Name, held: Size, contested: Size, first: Item)
   | contested(Name, count: Size, first: Item)
 
@@ -80,6 +81,9 @@ pub Refusal is Shown {
       :no_item(name, item) => "{name} has no {item}"
       :nothing_to_remove(name, item) => "there's no {item} to remove in {name} or its parent"
       :no_weight(name, item) => "{item} is new to {name}, so it needs a unit weight"
+      :two_weights(name, item, kind, here, inherited) =>
+        "{item} is {kind.name} in {name} at {here.text()} kg a unit, but its parent has "
+          + "{inherited.text()} kg, so it needs a unit weight"
       :behind(name, held, contested, first) => {
         items = count_of_items(held + contested)
         "{name} is behind on {items} ({held} held, {contested} contested), starting with {first}, "
