@@ -1544,6 +1544,33 @@ test "an update is refused whole if it can't save one of its files" with scenari
   })
 }
 
+test "a recorded job is finished though I may not write its file" with scenarios {
+  with_plans(() => {
+    lean = output("show lean")
+    write_file("plans/pending.json", `{"adopt":"lean"}`)
+    file_details.chmod("plans/scenarios/late.json", 0o444)
+    expect output("set leaner tyres 5") == ""
+    expect output("show base") == lean and read_file("plans/pending.json") is none
+    expect_error("set late diesel 1", 3, "plans/scenarios/late.json: access is denied")
+  })
+}
+
+test "a command that can't finish an earlier job says which one is waiting" with scenarios {
+  with_plans(() => {
+    (record, job, file) = each(
+      (`{"adopt":"lean"}`, "adopt lean", "late"),
+      (`{"delete":"lean"}`, "delete lean", "leaner"),
+    )
+    write_file("plans/pending.json", record)
+    file_details.chmod("plans/scenarios", 0o555)
+    message = "a job is waiting, `{job}`, and has to be finished first: "
+      + "plans/scenarios/{file}.json: access is denied"
+    for command in ["set base lime 41", "branch next", "delete late"] {
+      expect_error(command, 3, message)
+    }
+  })
+}
+
 test "a job that the disk stops says that it's recorded, and is then finished" with scenarios {
   with_plans(() => {
     lean = output("show lean")
