@@ -1555,6 +1555,66 @@ test "a recorded job is finished though I may not write its file" with scenarios
   })
 }
 
+test "no write protection stops a recorded job, and every file keeps its mode" with scenarios {
+  with_plans(() => {
+    make_plans("twin")
+    for folder in ["plans", "twin"] { _ = output("--store {folder} adopt late") }
+    (record, job) = each(
+      (`{"adopt":"lean"}`, "adopt lean --overwrite"),
+      (`{"update":["lean","parent"]}`, "update lean --keep parent"),
+      (`{"delete":"lean"}`, "delete lean"),
+    )
+    _ = output("--store twin {job}")
+    write_file("plans/pending.json", record)
+    file_details.chmod("plans/pending.json", 0o444)
+    modes = Plan.all.map(_ => each(0o440, 0o664))
+    for plan in Plan.all {
+      file_details.chmod("plans/scenarios/{plan.name}.json", modes[Int(plan)])
+    }
+
+    expect_as_on_twin("branch next")
+    for plan in Plan.all {
+      saved = file_details.metadata("plans/scenarios/{plan.name}.json", follow: false) else continue
+      expect saved.mode == modes[Int(plan)]
+    }
+  })
+}
+
+test "whatever fails, a job on write-protected files is finished whole or left waiting"
+    with scenarios {
+  with_plans(() => {
+    write_file("plans/pending.json", `{"adopt":"lean"}`)
+    for plan in Plan.all {
+      file_details.chmod("plans/scenarios/{plan.name}.json", 0o444)
+    }
+
+    check_all_or_nothing("branch next", reads: reads)
+  })
+}
+
+test "whatever keeps an earlier job from being finished, the message says that it's waiting"
+    with scenarios {
+  with_plans(() => {
+    _ = output("adopt lean")
+    write_file("plans/pending.json", `{"update":["late","own"]}`)
+    var job = "`update late --keep own`"
+    match each(0..6) {
+      0 => file_details.chmod("plans", 0o555)
+      1 => file_details.chmod("plans/scenarios", 0o555)
+      2 => file_details.chmod("plans/scenarios/late.json", 0)
+      3 => set_disk_fault(:full)
+      4 => set_disk_fault(:error)
+      else => {
+        file_details.chmod("plans/pending.json", 0)
+        job = "but its record can't be read"
+      }
+    }
+
+    ran = run_command("set base diesel 1")
+    expect ran.exit_code == 3 and ran.stderr.contains("sealift: a job is waiting, {job}")
+  })
+}
+
 test "a command that can't finish an earlier job says which one is waiting" with scenarios {
   with_plans(() => {
     (record, job, file) = each(

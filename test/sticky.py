@@ -118,3 +118,48 @@ for verb, name in itertools.product(["adopt", "delete"], LAYERS):
 # This leaves lean behind, so that its update has to shield leaner.
 assert run("start", "adopt late")[0] == 0
 try_every_sharing("update lean")
+
+
+def modes(store):
+    return {file.name: file.stat().st_mode for file in pathlib.Path(store, "scenarios").iterdir()}
+
+
+# Whoever may replace a colleague's files finishes their recorded job, whatever those files' modes.
+JOBS = {
+    "adopt lean --overwrite": '{"adopt":"lean"}',
+    "update lean": '{"update":["lean",null]}',
+    "delete lean": '{"delete":"lean"}',
+}
+FINISHERS = [  # the folders' mode and owner, and whether I may replace a colleague's files
+    (0o3775, ME, True),
+    (0o2775, ME, True),
+    (0o2775, ADMIN, True),
+    (0o775, ADMIN, True),
+    (0o1777, ME, True),
+    (0o3775, ADMIN, False),
+    (0o2755, ADMIN, False),
+]
+MY_GROUP, THEIR_GROUP = os.getegid(), 60003
+
+for job, record in JOBS.items():
+    assert run(fresh_copy("twin"), job)[0] == 0 and run("twin", "branch next")[0] == 0
+    for (mode, owner, may_take), file_mode, group in itertools.product(
+        FINISHERS, [0o444, 0o644, 0o664], [MY_GROUP, THEIR_GROUP]
+    ):
+        store = shared_store(LAYERS, mode, owner)
+        pathlib.Path(store, "pending.json").write_text(record)
+        pathlib.Path(store, "scenarios/.lean.json.0123456789abcdef.saving~").touch()
+        for file in files(store):
+            os.chown(f"{store}/{file}", COLLEAGUE, group)
+            os.chmod(f"{store}/{file}", file_mode)
+
+        was, had = files(store), modes(store)
+        ran = run(store, "branch next")
+        case = (job, oct(mode), owner, oct(file_mode), group, ran)
+        if may_take:
+            assert ran == (0, "", "") and files(store) == files("twin"), case
+        else:
+            named = job.removesuffix(" --overwrite")
+            assert ran[0] == 3 and f"a job is waiting, `{named}`" in ran[2], case
+            assert files(store) == was, case
+        assert all(had.get(file, now) == now for file, now in modes(store).items()), case
