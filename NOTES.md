@@ -26,6 +26,7 @@ None.
 13. A command never changes a second store, or figures that it reports as unchanged.
 14. Choosing only a quantity never makes a held or contested unit weight my own, where the parent
     has another.
+15. Write protection on a file never stops a recorded job from being finished.
 
 ## Other rules
 - An entry, removals included, is a planner's *own*, *held* or *contested*. One that an adoption or
@@ -76,15 +77,19 @@ None.
 - A recorded job is never given up, since readers have seen it as done. One that can't be finished
   stops every change until the cause is mended. One that an older program recorded is finished by
   today's rules, so its remaining steps may contest entries.
-- A job that's cut off in a sticky folder is finished by whoever began it, or by the folders' owner.
-  Until then a colleague can read the store, but can't change it.
+- Whoever the folders allow to replace a recorded job's files can finish it, if they can read the
+  store. In sticky folders that's whoever began it, or the folders' owner, and until then a
+  colleague can read the store, but can't change it. The files keep their modes, and may become the
+  finisher's. One whose group the finisher isn't in may take the finisher's group, and lose its ACL.
+- A command that can't finish an earlier job exits with 3, and says that a job is waiting, which one
+  unless its record can't be read, and why.
 - If any layer is damaged or has lost its parent, every command refuses the store. `init` refuses a
   folder that has a pending.json and no scenarios.
 - If any layer's file is a symbolic link, wherever it leads, every command refuses the store with 3,
   names that file, and changes nothing. A hard link is a layer like any other, and a save parts it
   from the file's other names.
-- An adoption, update or deletion that may not save one of its files, such as a write-protected
-  layer, or a colleague's file in a sticky folder, changes nothing and exits with 3. A dry run
-  doesn't check that, so any reader may make one.
+- An edit or a new job that may not save one of its files, such as a write-protected layer, or a
+  colleague's file in a sticky folder, changes nothing and exits with 3. A dry run doesn't check
+  that, so any reader may make one.
 - A layer's file has to be under 1 GiB, which is as much as the JSON reader takes. An edit, a copy
   or a job that would write a larger one changes nothing, and exits with 3, as does a dry run.

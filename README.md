@@ -108,14 +108,9 @@ moved, or a link to it is repointed, a command that has begun finishes in the on
 
 Once it's known that the job's files fit and may be written, the job is recorded in
 plans/pending.json. If it's cut off after that, readers see it as done, and the next command that
-changes the store finishes it. If that fails, as on a full disk, mend the cause that its message
-names, and try again. **Never delete pending.json:** that would take back a job that readers have
-seen as done.
-
-Users can share a store through a group. In sticky folders, each may only replace or remove their
-own files, so an edit or a job that needs a colleague's layer is refused. A job that's cut off there
-has to be finished by whoever began it, or by the folders' owner, with any command that changes the
-store.
+changes the store finishes it, even if its files are write-protected. If that fails, as on a full
+disk, the message says which job is waiting. Mend the cause that it names, and try again. **Never
+delete pending.json:** that would take back a job that readers have seen as done.
 
 A store from before there were held entries opens as it is, with every entry a planner's own, even
 an old shield. One from before there were contested entries opens with none, so an earlier conflict
@@ -123,6 +118,27 @@ isn't marked. Once a store has an entry or a job of a newer kind, an older progr
 
 Keep the store on a disk with a journal, and use it from one machine. On FAT, a power cut during a
 rename can lose the file, and on NFS or SMB the locks may not reach other machines.
+
+## Sharing a store
+Use folders of mode 2775 that belong to the planners' group, and have every planner set umask 002:
+
+    chgrp -R planners plans
+    chmod -R g+w plans
+    chmod 2775 plans plans/scenarios
+
+Anyone in the group can then change any scenario, and finish anyone's job. With mode 2770 and umask
+007, nobody outside the group can read it either. Other settings are stricter:
+
+| Setting | What changes |
+|-|-|
+| umask 022 | A new scenario's file can only be written by its planner. Anyone else's edit of it is refused, as is a new job that has to rewrite it, such as an adoption that would shield it |
+| mode 3775 (sticky) | Only a file's owner and the folders' owner may replace or remove it, so anyone else's edit or job that needs it is refused. A job that's cut off has to be finished by whoever began it, or by the folders' owner |
+| umask 077 | Don't use it. Colleagues can't read your new files, and so can't use the store at all |
+
+Under umask 002 or 022, whoever the folders allow to replace a waiting job's files can finish it,
+with any command that changes the store. A file that's saved keeps its mode, but becomes yours
+unless you're root. So under umask 022 or in sticky folders, its planner may no longer be able to
+change it.
 
 ## What's proved
 The proofs are about the layers in memory. That the files end up the same is only tested.
@@ -201,8 +217,10 @@ About the store, where the proofs stop at the calls that read and write files:
   a planner chose, and has settled if it was contested. The proofs cover one job at a time.
 - That an adoption or an update changes no scenario's parent, and that a deletion moves its children
   just one layer down.
-- That a job which may not write one of its files is refused whole, and that on a disk that ignores
-  case, a new scenario never takes another's file. Both are tried on a simulated disk.
+- That write protection never stops a recorded job, that its files keep their modes, and that a
+  command which can't finish one says so. test/sticky.py tries that on a colleague's files.
+- That a new job which may not write one of its files is refused whole, and that on a disk that
+  ignores case, a new scenario never takes another's file. Both are tried on a simulated disk.
   test/sticky.py tries sticky folders on the real one. It needs root, and skips itself otherwise.
 - That a command reads and changes just one store, if that's replaced at any of its file operations.
   test/replaced.py tries a command that's waiting, on the real disk.

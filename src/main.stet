@@ -1,5 +1,6 @@
 // The command line of sealift.
 import cli
+import file_changes
 import io
 import system
 import ./cargo { Item, Kilograms, Quantity }
@@ -13,6 +14,7 @@ import ./tree { Name, Refusal, base }
 // Only these call the saves, so no layer gets past their limit on its size.
 claim never uses io.Folder.save except [store.save_layer, store.record]
 claim never uses io.Folder.save_new except [store.save_new_layer]
+claim never uses file_changes.PendingFile.commit except [store.save_step]
 
 // Nothing is saved by a path, which might have come to name another store.
 claim never uses io.save

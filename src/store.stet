@@ -6,9 +6,11 @@
 // memory, and the next writer takes them on the disk. Figures would be right without that record,
 // but an abandoned shield would stop a branch from following later edits of its parent.
 import file_changes
+import file_details
 import file_trees
 import io
 import json
+import system { OpenFile }
 import unix { FileControl }
 import ./fold { Job, Outcome, Step }
 import ./tree { Layer, Name, Refusal, Tree, base }
@@ -18,6 +20,8 @@ pub type Problem =
   | store_exists
   | damaged(file: Text, reason: Text)
   | unfinished(io.Error)
+  | waiting(Job, io.Error)
+  | unreadable_record(io.Error)
 
 pub Problem is Shown {
   fn text(self) -> Text {
@@ -27,7 +31,20 @@ pub Problem is Shown {
       :damaged(file, reason) => "the store is damaged: {file}: {reason}"
       :unfinished(error) =>
         "{error.unquoted()}. The change is recorded, and the next one will finish saving it"
+      :waiting(job, error) =>
+        "a job is waiting, `{command_line(job)}`, and has to be finished first: {error.unquoted()}"
+      :unreadable_record(error) =>
+        "a job is waiting, but its record can't be read: {error.unquoted()}"
     }
+  }
+}
+
+fn command_line(job: Job) -> Text {
+  match job {
+    :adopt(name) => "adopt {name}"
+    :update(name, none) => "update {name}"
+    :update(name, some(side)) => "update {name} --keep {side.name}"
+    :delete(name) => "delete {name}"
   }
 }
 
@@ -202,9 +219,19 @@ fn lock(store: Store, shared: Bool) -> io.Lock {
 fn recover(store: Store) -> Tree {
   claim before finish(_, _, job) { last pending_job returned some(found) and found == job }
 
-  var tree = load(store)
-  remove_drafts(store)
-  if pending_job(store) is some(job) { _ = finish(store, edit tree, job) }
+  var tree = {
+    loaded = load(store)
+    remove_drafts(store)
+    loaded
+  } catch io.Error(error) {
+    job = pending_job(store) else fail error
+    fail Problem.waiting(job, error)
+  }
+
+  if pending_job(store) is some(job) {
+    _ = finish(store, edit tree, job) catch io.Error(error) { fail Problem.waiting(job, error) }
+  }
+
   tree
 }
 
@@ -227,7 +254,7 @@ fn finish(store: Store, edit tree: Tree, job: Job) -> List<Step> {
   var steps = List<Step>()
   resume(edit tree, job, (stage, step) => {
     match stage.layers.get(step.name) {
-      some(layer) => save_layer(store, step.name, layer)
+      some(layer) => save_step(store, step.name, layer)
       none => store.scenarios.remove(layer_file(step.name))
     }
 
@@ -256,7 +283,11 @@ spec fn is_nothing_pending() -> Bool { last pending_job returned none or finish 
 fn record(store: Store, job: Job) { store.top.save(pending_file, "{json.encode(job)}\n") }
 
 fn pending_job(store: Store) -> Job? {
-  contents = store.top.read(pending_file) catch io.Error { reason: :missing, .. } { return none }
+  contents = store.top.read(pending_file) catch error {
+    if error.reason is :missing { return none }
+    if error.reason is :denied { fail Problem.unreadable_record(error) }
+    fail error
+  }
 
   json.decode_saved<Job>(contents) catch e { fail Problem.damaged(pending_file, "{e}") }
 }
@@ -343,6 +374,33 @@ fn save_layer(store: Store, name: Name, layer: Layer) {
   claim before io.Folder.save(_, _, contents, _, _) { contents.size <= json.max_size }
 
   store.scenarios.save(layer_file(name), encode(store.scenarios.name, name, layer, json.max_size))
+}
+
+// Saves a layer for a recorded job, which needs leave to replace the file, but not to write it.
+fn save_step(store: Store, name: Name, layer: Layer) {
+  claim before take_over(_, _, contents) { contents.size <= json.max_size }
+
+  save_layer(store, name, layer) catch io.Error { reason: :denied, .. } {
+    contents = encode(store.scenarios.name, name, layer, json.max_size)
+    take_over(store.scenarios, layer_file(name), contents)
+  }
+}
+
+// Replaces a file whenever its folder allows that. `:read_only` wouldn't do: it refuses a file
+// whose group this user can't keep, and a colleague's in a sticky folder that everyone may write.
+fn take_over(folder: io.Folder, file: Str, contents: [u8]) {
+  options = file_changes.SaveOptions { overwrite: :any_file }
+  file_changes.with_uncommitted_file_in(folder, file, options, draft => {
+    keep_permissions(folder.open(file), draft.file)
+    draft.file.write_at(0, contents) catch reason { fail folder.error(file, reason) }
+    draft.commit()
+  })
+}
+
+// Gives the draft the original's mode, and its group and ACL too if this user may.
+fn keep_permissions(original: io.File, draft: OpenFile) {
+  if file_details.copy_permissions(original, draft) { return }
+  file_details.set_metadata(draft, mode: file_details.metadata_of(original).mode & 0o777)
 }
 
 // This never replaces a file. On a disk that ignores case, a new name may be another layer's.

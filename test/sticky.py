@@ -1,5 +1,5 @@
 #!/usr/bin/env python3
-"""Runs jobs in a store that's shared through a group, in folders that are sticky.
+"""Runs jobs in a store that's shared through a group, in folders that may be sticky.
 
 The simulated disk ignores that bit, so this needs the real one. It runs as root, to give files
 away, and starts the program without root's capabilities, so that it's treated like any other user.
@@ -157,7 +157,11 @@ for job, record in JOBS.items():
         ran = run(store, "branch next")
         case = (job, oct(mode), owner, oct(file_mode), group, ran)
         if may_take:
-            assert ran == (0, "", "") and files(store) == files("twin"), case
+            assert ran[:2] == (0, "") and files(store) == files("twin"), case
+
+            # The runtime warns of a colleague's writable file in a folder such as /tmp.
+            is_suspect = (mode, file_mode, group) == (0o1777, 0o664, MY_GROUP)
+            assert "may have planted it" in ran[2] if is_suspect else ran[2] == "", case
         else:
             named = job.removesuffix(" --overwrite")
             assert ran[0] == 3 and f"a job is waiting, `{named}`" in ran[2], case
