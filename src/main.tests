@@ -221,6 +221,49 @@ test "a sheet may have a space after each comma, in its header too" with scenari
   })
 }
 
+test "a sheet may repeat another column, and have spaces around a quoted cell" with scenarios {
+  with_plans(() => {
+    write_file(
+      "late.csv",
+      each(
+        "item,quantity,unit_kg,note,note\n\"bolts, M12\",5,2,a,b\n",
+        "quantity, item, unit_kg\n5, \"bolts, M12\", 2\n",
+        "item,quantity,unit_kg\n\"bolts, M12\" ,5,2\n",
+        "note, quantity, item, unit_kg, note\na, 950, diesel, , b\n"
+          + "new, 5, \"bolts, M12\" , 2, \"by air, if late\"\n",
+      ),
+    )
+    expect output("load late late.csv") == ""
+    expect single_spaced(output("diff late")).contains("\nbolts, M12 none 5 x 2.000 kg\n")
+  })
+}
+
+test "a sheet is still refused for a repeated column that's read, or a stray quote" with scenarios {
+  with_plans(() => {
+    was = saved_files("plans")
+    twice = "two columns have the same name, on line 1"
+    after = "there's text after a cell's closing quote, on line 2"
+    inside = "an unquoted cell contains a quote, on line 2 "
+      + "(put the whole cell in quotes, and double any quote inside it)"
+    for (columns, row, message) in [
+      (", quantity", "salt,2,25,3", twice),
+      (",item", "salt,2,25,salt", twice),
+      (`, "unit_kg" `, "salt,2,25,25", twice),
+      ("", `salt,2, "25`, "a quote isn't closed, on line 2"),
+      ("", `"salt" x,2,25`, after),
+      ("", `"sa" "lt",2,25`, after),
+      ("", "\"salt\"\t,2,25", after),
+      ("", `x "salt",2,25`, inside),
+      ("", "\t\"salt\",2,25", inside),
+    ] {
+      write_file("bad.csv", "item,quantity,unit_kg{columns}\n{row}\n")
+      expect_error("load late bad.csv", 1, message)
+    }
+
+    expect saved_files("plans") == was
+  })
+}
+
 test "one bad row refuses the whole sheet" with scenarios {
   with_plans(() => {
     was = output("diff late")
