@@ -264,6 +264,76 @@ test "a sheet is still refused for a repeated column that's read, or a stray quo
   })
 }
 
+// The ways to write a cell, none of which changes what it says.
+type Padding = Int where 0 <= it <= 2
+data Style { is_quoted: Bool, before: Padding, after: Padding }
+type Styles = List<Style> where 1 <= it.size <= 7
+
+fn Style.write(self, text: Str) -> Text {
+  is_quoted = @is_quoted or [",", "\"", "\n"].any(special => text.contains(special))
+  cell = if is_quoted { "\"{text.replace("\"", "\"\"")}\"" } else { Text(text) }
+  " ".repeat(@before) + cell + " ".repeat(@after)
+}
+
+// A column that isn't read, with its name in the header and this text in every row.
+table Remark | heading: Str | words: Str {
+  note       | "note"       | "by air, if late"
+  unnamed    | ""           | ""
+  tall       | "two\nlines" | "a\n \"b\" ,\n"
+  alike      | "Item"       | "x\tx"
+}
+
+type Remarks = List<(Remark, Padding)> where it.size <= 4
+
+test "however a sheet is laid out, it loads the same, and a bad row's line is right" (
+  styles: Styles,
+  remarks: Remarks,
+  blank_lines: Padding,
+  has_bom: Bool,
+  is_crlf: Bool,
+) with scenarios {
+  var rows: List<List<Text>> = [
+    ["quantity", "item", "unit_kg"],
+    ["5", `bolts, "M12" , x`, "2"],
+    ["960", "diesel", ""],
+    ["removed", "lime", ""],
+    ["many", "salt", "1"],
+  ]
+  for (remark, column) in remarks {
+    for at, edit row in rows {
+      row.insert(column, if at == 0 { remark.heading } else { remark.words })
+    }
+  }
+
+  var lines = List<Text>(), cell_count = 0
+  for row in rows {
+    var cells = List<Text>()
+    for text in row {
+      cells.push(styles[cell_count % styles.size].write(text))
+      cell_count += 1
+    }
+
+    line = "\n".repeat(blank_lines) + cells.join(",") + "\n"
+    lines.push(if is_crlf { line.replace("\n", "\r\n") } else { line })
+  }
+
+  sound = (if has_bom { "\u{feff}" } else { "" }) + lines[..4].join("")
+  with_plans(() => {
+    write_file("bad.csv", sound + lines[4])
+    problem = `a quantity is a whole number from 0 up, or "removed"`
+    expect_error("load late bad.csv", 1, "{problem}, on line {sound.count("\n") + blank_lines + 1}")
+
+    expect run_command("load late -", input: sound) == CommandResult {}
+    expect single_spaced(output("diff late")) == """
+      item inherited here
+      bolts, "M12" , x none 5 x 2.000 kg
+      diesel 900 x 180.000 kg 960 x 180.000 kg
+      lime 40 x 1000.000 kg none
+
+      """
+  })
+}
+
 test "one bad row refuses the whole sheet" with scenarios {
   with_plans(() => {
     was = output("diff late")
