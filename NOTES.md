@@ -68,7 +68,9 @@ None.
   in front. On a disk that ignores case, `branch` and `copy` also refuse a name that the disk can't
   tell from another scenario's.
 - A sheet changes only the items that it lists. One bad or repeated row refuses all of it. Spaces
-  around a cell or a column's name are ignored, and so are other columns.
+  around a cell or a column's name are ignored, even outside its quotes, and so are other columns,
+  even with the same name. A repeated item, quantity or unit_kg column refuses the sheet, as does an
+  unclosed quote, or anything but spaces beside a quoted cell, such as a tab.
 - Base can't be adopted, updated or deleted.
 - A store is used from one machine. A command waits for as long as another one holds it.
 - A command works on the store that its path named when it began, even if the path comes to name

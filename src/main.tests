@@ -242,7 +242,8 @@ test "a sheet is still refused for a repeated column that's read, or a stray quo
   with_plans(() => {
     was = saved_files("plans")
     twice = "two columns have the same name, on line 1"
-    after = "there's text after a cell's closing quote, on line 2"
+    after = "there's text after a cell's closing quote, on line 2 "
+      + "(a quote inside a quoted cell has to be doubled)"
     inside = "an unquoted cell contains a quote, on line 2 "
       + "(put the whole cell in quotes, and double any quote inside it)"
     for (columns, row, message) in [

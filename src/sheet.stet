@@ -7,15 +7,20 @@ import ./tree { Name, Tree }
 // `quantity` is a whole number, or the word "removed".
 data Row is csv.Csv { item: Item, quantity: Text, unit_kg: Kilograms? }
 
+const columns: List<Text> = ["item", "quantity", "unit_kg"]
+
 // The message names the line.
 pub data BadSheet { message: Text }
 
 // If this fails, the rows above the bad one have been applied, so the tree mustn't be saved.
 pub fn apply(edit tree: Tree, name: Name, text: Str) {
   tree.check_has(name)
-  var reader = csv.named_reader(text, ',') catch e { fail BadSheet { message: "{e}" } }
-  reader.rename_columns(column => column.trim()) catch e { fail BadSheet { message: "{e}" } }
-  if not ["item", "quantity", "unit_kg"].all(column => reader.names.has(column)) {
+  plain = with_plain_header(without_spaces_around_quotes(text)) catch e {
+    fail BadSheet { message: "{e}" }
+  }
+
+  var reader = csv.named_reader(plain, ',') catch e { fail BadSheet { message: "{e}" } }
+  if not columns.all(column => reader.names.has(column)) {
     fail BadSheet { message: "the sheet needs a header with item, quantity and unit_kg" }
   }
 
@@ -42,6 +47,25 @@ pub fn apply(edit tree: Tree, name: Name, text: Str) {
       fail at_line(reader.line, refusal.text())
     }
   }
+}
+
+// The library would drop tabs there too, so each one is fenced in while it works.
+fn without_spaces_around_quotes(text: Str) -> Text {
+  leniency = csv.Leniency { trim_around_quotes: true }
+  csv.repair(text.replace("\t", "|\t|"), ',', leniency).replace("|\t|", "\t")
+}
+
+// Trims the names of the columns that are read, and blanks the others, since a blank name may be
+// repeated. Every row stays on its line.
+fn with_plain_header(text: Str) -> Text {
+  var header = csv.reader(text, ',')
+  if not header.next() { return "" }
+  names = header.row.map(cell => if columns.has(cell.trim()) { cell.trim() } else { `""` })
+
+  (lines_above, height) = (header.line - 1, 1 + header.row.sum(cell => cell.count("\n")))
+  var rows = text
+  for _ in 0..lines_above + height { rows = rows.cut('\n').1 else "" }
+  "\n".repeat(lines_above) + names.join(",") + "\n".repeat(height) + rows
 }
 
 fn parse_quantity(text: Str) -> Quantity? { Quantity.of(try text.to_int()) }
