@@ -76,7 +76,7 @@ marks no conflict there. Either:
 - `reset` it, to follow the parent, or
 - choose its figures, even the same ones, with `set`, `remove` or a sheet. To keep a removal, use a
   sheet's `removed` row, since `remove` needs an item that's shipped. If the parent ships the item
-  at another unit weight, a quantity alone is refused: say which is right, with `--kg` or in unit_kg.
+  at another unit weight, a quantity alone is refused: give the right one, with `--kg` or unit_kg.
 
 `adopt late --overwrite` adopts the held and contested entries as they are.
 
@@ -228,10 +228,11 @@ About the store, where the proofs stop at the calls that read and write files:
   out.
 - The command line, sheets, the files' format, and all that's printed, including a report's
   "changed" and "unchanged". Generated commands are compared with a plain model, src/model.tests.
-- That a damaged store is refused, as is one with a symbolic link for a layer, and a sound one isn't.
+- That a damaged store is refused, as is one with a symbolic link for a layer, and a sound one
+  isn't.
 - That a layer of the largest size reads back, and that a job which would outgrow it is refused
   before it's recorded. test/largest.py tries that at the real size, and skips itself without 3 GiB
   of disk and 10 GiB of memory. test/largest_copy.py does so for a copy, and needs 6 and 16.
 
 With 200 scenarios of 50,000 items, an adoption or an update takes about 2 seconds, or 7 with the
-full report. Copying one that's 200 layers up takes half a second.
+full report, or 12 if it changes every item. Copying one that's 200 layers up takes half a second.

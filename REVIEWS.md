@@ -1,5 +1,8 @@
 # Reviews
 
+Of the bugs below, both of the first review's are fixed, as are 1 and 3 of the second's. So is the
+second's point 3 for the owner. Its bug 2 is open, and so is its bug 4 in sticky folders.
+
 ## 2027-01-09, after `copy` was added
 
 ### What was tried
