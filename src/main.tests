@@ -7,21 +7,47 @@ import server/scenarios {
 }
 import ./model { Good, Model, Request, Row, Scenario, Side }
 
+pub fn with_empty_machine(scene: fn()) { scenarios.run(main, autostart: false, scene) }
+
 // Runs a command that has to succeed, and returns what it prints.
-fn output(command: Str) -> Text {
+pub fn output(command: Str) -> Text {
   ran = run_command(command)
   expect (ran.exit_code, ran.stderr) == (0, "")
   ran.stdout
 }
 
-fn expect_error(command: Str, exit_code: Int, message: Str) {
+pub fn expect_error(command: Str, exit_code: Int, message: Str) {
   expect run_command(command) == CommandResult { exit_code, stderr: "sealift: {message}\n" }
 }
 
-fn with_empty_machine(scene: fn()) { scenarios.run(main, autostart: false, scene) }
+// Returns a table with one space between its columns.
+pub fn single_spaced(text: Str) -> Text {
+  text.lines().map(line => line.words().list().join(" ") + "\n").join("")
+}
+
+// Returns the items whose lines in a scenario's `diff` end with this mark.
+fn marked_items(scenario: Str, mark: Str) -> List<Text> {
+  lines = output("diff {scenario}").lines().filter(line => line.ends_with("  {mark}"))
+  lines.map(line => Text(line.cut(' ').0))
+}
+
+pub fn held_items(scenario: Str) -> List<Text> { marked_items(scenario, "held") }
+pub fn contested_items(scenario: Str) -> List<Text> { marked_items(scenario, "contested") }
+
+// Returns the scenarios that `list` says are behind.
+pub fn behind_scenarios() -> List<Text> {
+  lines = output("list").lines().filter(line => line.ends_with("  behind"))
+  lines.map(line => Text(line.cut(' ').0))
+}
+
+// The store's files, which are none where they're missing.
+pub fn saved_files(folder: Str) -> List<Text?> {
+  layers = ["base", "late", "lean", "leaner", "next"].map(name => "scenarios/{name}.json")
+  (layers + ["pending.json"]).map(file => read_file("{folder}/{file}"))
+}
 
 // Makes a store in which late and lean lie on base, and leaner on lean.
-fn make_plans(folder: Str) {
+pub fn make_plans(folder: Str) {
   for command in [
     "init",
     "set base diesel 900 --kg 180",
@@ -39,11 +65,47 @@ fn make_plans(folder: Str) {
   }
 }
 
-fn with_plans(scene: fn()) {
+pub fn with_plans(scene: fn()) {
   with_empty_machine(() => {
     make_plans("plans")
     scene()
   })
+}
+
+// Commands that between them print the figures of all the plans.
+pub const reads: List<Text> = [
+  "list", "show base", "show late", "show lean", "show leaner", "diff late",
+]
+
+// Leaves late behind, with a child that inherits everything, one that chose other figures for lime,
+// and one that chose those which an update will bring.
+pub fn make_late_behind() {
+  for command in [
+    "branch later --from late",
+    "set later lime 45",
+    "branch latest --from late",
+    "branch early --from late",
+    "remove early lime",
+  ] {
+    expect output(command) == ""
+  }
+
+  _ = output("adopt lean")
+}
+
+// A sheet that any scenario can load.
+pub const one_row = "item,quantity,unit_kg\nsalt,5,25\n"
+
+// Why `adopt late` is refused.
+pub fn behind_message(count: Str, first: Str) -> Text {
+  "late is behind on {count}, starting with {first}, so it would undo an earlier adoption. "
+    + "Use `update` or `reset` to follow the parent, or --overwrite to adopt those figures too"
+}
+
+// Why `update late` is refused.
+pub fn contested_message(count: Str, first: Str) -> Text {
+  "late is contested on {count}, starting with {first}. "
+    + "Settle each by an edit, or all at once with --keep own or --keep parent"
 }
 
 test "a scenario shows its own entries over its parents'" with scenarios {
@@ -521,8 +583,6 @@ const commands_on_plans: List<Text> = [
   "delete lean",
 ]
 
-const one_row = "item,quantity,unit_kg\nsalt,5,25\n"
-
 // Every name in a store. A file that's saved again has another Stat, even with the same contents.
 fn listing(folder: Path) -> List<io.Entry> { io.list(folder) + io.list("{folder}/scenarios") }
 
@@ -595,15 +655,6 @@ test "an adoption gives the parent its child's figures, and changes no others" w
     expect read_file("plans/pending.json") is none
   })
 }
-
-// Returns the items whose lines in a scenario's `diff` end with this mark.
-fn marked_items(scenario: Str, mark: Str) -> List<Text> {
-  lines = output("diff {scenario}").lines().filter(line => line.ends_with("  {mark}"))
-  lines.map(line => Text(line.cut(' ').0))
-}
-
-fn held_items(scenario: Str) -> List<Text> { marked_items(scenario, "held") }
-fn contested_items(scenario: Str) -> List<Text> { marked_items(scenario, "contested") }
 
 test "diff marks the entries that an adoption wrote as shields, and no others" with scenarios {
   with_plans(() => {
@@ -742,17 +793,6 @@ test "a second adoption doesn't put back the lime that the first one removed" wi
     expect not output("show base").contains("lime")
     expect (ran.exit_code, ran.stdout) == (1, "") and saved_files("plans") == was
   })
-}
-
-fn behind_message(count: Str, first: Str) -> Text {
-  "late is behind on {count}, starting with {first}, so it would undo an earlier adoption. "
-    + "Use `update` or `reset` to follow the parent, or --overwrite to adopt those figures too"
-}
-
-// Returns the scenarios that `list` says are behind.
-fn behind_scenarios() -> List<Text> {
-  lines = output("list").lines().filter(line => line.ends_with("  behind"))
-  lines.map(line => Text(line.cut(' ').0))
 }
 
 test "a scenario is behind while a held or contested entry differs from its parent" with scenarios {
@@ -1063,11 +1103,6 @@ test "two plans are combined as in the owner's example" with scenarios {
   })
 }
 
-fn contested_message(count: Str, first: Str) -> Text {
-  "late is contested on {count}, starting with {first}. "
-    + "Settle each by an edit, or all at once with --keep own or --keep parent"
-}
-
 test "a refused update counts the contested entries that differ, and changes nothing"
     with scenarios {
   with_plans(() => {
@@ -1104,22 +1139,6 @@ test "an update follows the parent where it held, and keeps the side that I name
     _ = output("adopt late")
     expect not output("show base").contains("lime") and output("show base").contains("rope")
   })
-}
-
-// Leaves late behind, with a child that inherits everything, one that chose other figures for lime,
-// and one that chose those which an update will bring.
-fn make_late_behind() {
-  for command in [
-    "branch later --from late",
-    "set later lime 45",
-    "branch latest --from late",
-    "branch early --from late",
-    "remove early lime",
-  ] {
-    expect output(command) == ""
-  }
-
-  _ = output("adopt lean")
 }
 
 test "an update shields the scenario's children first, and prunes them last" with scenarios {
@@ -1453,10 +1472,6 @@ test "a reader sees a recorded job as done, and a writer finishes it first" with
   })
 }
 
-const reads: List<Text> = [
-  "list", "show base", "show late", "show lean", "show leaner", "diff late",
-]
-
 test "whatever fails, a store is made whole or not at all" with scenarios {
   with_empty_machine(() => check_all_or_nothing("init", reads: ["show base"]))
 }
@@ -1512,12 +1527,6 @@ test "an interrupted adoption neither swallows a later edit nor blocks one" with
     // Late keeps an entry for lime only if the adoption happened.
     expect output("diff late").contains("lime") == (seen == new_base)
   })
-}
-
-// The store's files, which are none where they're missing.
-fn saved_files(folder: Str) -> List<Text?> {
-  layers = ["base", "late", "lean", "leaner", "next"].map(name => "scenarios/{name}.json")
-  (layers + ["pending.json"]).map(file => read_file("{folder}/{file}"))
 }
 
 // Expects a command to treat plans, where a job was interrupted, just as it treats `twin`.
@@ -1961,10 +1970,6 @@ test "a copy and another command at once act as if one ran after the other" with
       each("copy late next", "branch next", "set lean diesel 1", "adopt late", "delete leaner")
     check_concurrent("copy leaner next", other, reads: ["list", "diff next"])
   })
-}
-
-fn single_spaced(text: Str) -> Text {
-  text.lines().map(line => line.words().list().join(" ") + "\n").join("")
 }
 
 // A tree in which c lies on b, b on a, and a and d on base, so that most requests are valid.
