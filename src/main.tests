@@ -2,8 +2,8 @@
 import file_details
 import sim
 import server/scenarios {
-  CommandResult, HostProcess, check_all_or_nothing, check_concurrent, power_loss, read_file,
-  run_command, set_disk_fault, start_command, wait, write_file,
+  CommandResult, HostProcess, check_concurrent, read_file, run_command, set_disk_fault,
+  start_command, wait, write_file,
 }
 import ./model { Good, Model, Request, Row, Scenario, Side }
 
@@ -44,6 +44,15 @@ pub fn behind_scenarios() -> List<Text> {
 pub fn saved_files(folder: Str) -> List<Text?> {
   layers = ["base", "late", "lean", "leaner", "next"].map(name => "scenarios/{name}.json")
   (layers + ["pending.json"]).map(file => read_file("{folder}/{file}"))
+}
+
+// Expects a command to treat plans, where a job was interrupted, just as it treats `twin`.
+pub fn expect_as_on_twin(command: Str) {
+  was = saved_files("plans")
+  expect run_command(command) == run_command("--store twin {command}")
+
+  is_reader = ["list", "show", "diff", "--dry-run"].any(word => command.contains(word))
+  expect saved_files("plans") == if is_reader { was } else { saved_files("twin") }
 }
 
 // Makes a store in which late and lean lie on base, and leaner on lean.
@@ -106,331 +115,6 @@ pub fn behind_message(count: Str, first: Str) -> Text {
 pub fn contested_message(count: Str, first: Str) -> Text {
   "late is contested on {count}, starting with {first}. "
     + "Settle each by an edit, or all at once with --keep own or --keep parent"
-}
-
-test "an adoption into a write-protected base is refused, and work goes on" with scenarios {
-  with_plans(() => {
-    file_details.chmod("plans/scenarios/base.json", 0o444)
-    was = reads.map(read => output(read))
-    expect_error("adopt lean", 3, "plans/scenarios/base.json: access is denied")
-    expect reads.map(read => output(read)) == was
-    expect output("set late diesel 1") == ""
-  })
-}
-
-test "a reader sees a recorded job as done, and a writer finishes it first" with scenarios {
-  with_plans(() => {
-    lean = output("show lean")
-    write_file("plans/pending.json", `{"adopt":"lean"}`)
-    expect output("show base") == lean
-    expect read_file("plans/pending.json") is not none
-
-    // This edit comes after the adoption, so it mustn't be adopted with the rest.
-    expect output("set lean diesel 1") == ""
-    expect output("show base") == lean
-    expect read_file("plans/pending.json") is none
-
-    write_file("plans/pending.json", `{"adopt":"nil"}`)
-    expect_error("list", 3, "the store is damaged: pending.json: there's no scenario named nil")
-  })
-}
-
-test "whatever fails, a store is made whole or not at all" with scenarios {
-  with_empty_machine(() => check_all_or_nothing("init", reads: ["show base"]))
-}
-
-test "whatever fails, an edit is made whole or not at all" with scenarios {
-  with_plans(() => check_all_or_nothing("set lean diesel 600", reads: reads))
-}
-
-test "whatever fails, a copy is made whole or not at all" with scenarios {
-  with_plans(() => check_all_or_nothing("copy leaner next", reads: reads + ["diff next"]))
-}
-
-test "whatever fails, an adoption is made whole or not at all" with scenarios {
-  with_plans(() => check_all_or_nothing("adopt lean", reads: reads))
-}
-
-// The record doesn't say --overwrite, so whoever finishes the job mustn't ask for it.
-test "whatever fails, an adoption that overwrites is made whole or not at all" with scenarios {
-  with_plans(() => {
-    _ = output("adopt lean")
-    check_all_or_nothing("adopt late --overwrite", reads: reads + ["diff base", "diff lean"])
-  })
-}
-
-test "whatever fails, an update is made whole or not at all" with scenarios {
-  with_plans(() => {
-    make_late_behind()
-    check_all_or_nothing("update late --keep {each("own", "parent")}", reads: [
-      "list", "show late", "diff late", "diff early", "diff later", "diff latest",
-    ])
-  })
-}
-
-test "whatever fails, a deletion is made whole or not at all" with scenarios {
-  with_plans(() => {
-    expect output("branch leanest --from lean") == ""
-    check_all_or_nothing("delete lean", reads: reads + ["show leanest"])
-  })
-}
-
-test "an interrupted adoption neither swallows a later edit nor blocks one" with scenarios {
-  with_plans(() => {
-    (old_base, new_base) = (output("show base"), output("show lean"))
-    ran = simulate(() => run_command("adopt lean --brief"))
-    seen = output("show base")
-    expect seen == new_base or (seen == old_base and ran.exit_code != 0)
-
-    expect output("set lean diesel 1") == ""
-    power_loss()
-    expect output("show base") == seen
-    expect output("diff lean").contains(" 1 x 180.000 kg")
-
-    // Late keeps an entry for lime only if the adoption happened.
-    expect output("diff late").contains("lime") == (seen == new_base)
-  })
-}
-
-// Expects a command to treat plans, where a job was interrupted, just as it treats `twin`.
-fn expect_as_on_twin(command: Str) {
-  was = saved_files("plans")
-  expect run_command(command) == run_command("--store twin {command}")
-
-  is_reader = ["list", "show", "diff", "--dry-run"].any(word => command.contains(word))
-  expect saved_files("plans") == if is_reader { was } else { saved_files("twin") }
-}
-
-test "every command that follows a recorded job acts as if that had been finished" with scenarios {
-  with_plans(() => {
-    job = each("adopt", "delete")
-    write_file("plans/pending.json", "\{\"{job}\":\"lean\"}")
-    make_plans("twin")
-    _ = output("--store twin {job} lean")
-
-    for reader in ["list", "show base", "diff late", "diff leaner"] { expect_as_on_twin(reader) }
-    for next in [
-      "adopt late",
-      "adopt late --overwrite",
-      "adopt lean",
-      "adopt leaner",
-      "update late",
-      "update late --keep parent",
-      "delete late",
-      "delete lean",
-    ] {
-      expect_as_on_twin("{next} --dry-run")
-    }
-
-    expect_as_on_twin(
-      each(
-        "adopt late",
-        "adopt late --overwrite",
-        "adopt lean",
-        "adopt leaner",
-        "update late",
-        "update late --keep own",
-        "delete late",
-        "delete lean",
-        "branch lean",
-        "branch next --from leaner",
-        "copy late next",
-        "copy lean next",
-        "copy leaner lean",
-        "set base lime 41 --kg 1000",
-        "remove late lime",
-        "reset leaner diesel",
-      )
-    )
-  })
-}
-
-test "a recorded update is finished with the side that it was told to keep" with scenarios {
-  with_plans(() => {
-    make_plans("twin")
-    for folder in ["plans", "twin"] { _ = output("--store {folder} adopt lean") }
-    side = each("own", "parent")
-    write_file("plans/pending.json", `{"update":["late","SIDE"]}`.replace("SIDE", side))
-    _ = output("--store twin update late --keep {side}")
-
-    for command in ["list", "diff late", "adopt late --dry-run", "update late"] {
-      expect_as_on_twin(command)
-    }
-  })
-}
-
-test "wherever a job is cut off, the next one starts from all of it or none" with scenarios {
-  with_plans(() => {
-    (first, next) = each(("adopt lean", "delete late"), ("delete lean", "adopt late"))
-    make_plans("twin")
-    ran = simulate(() => run_command("{first} --brief"))
-    if ran.exit_code == 0 or output("list") != output("--store twin list") {
-      _ = output("--store twin {first}")
-    }
-
-    expect_as_on_twin("{next} --dry-run")
-    expect_as_on_twin(next)
-  })
-}
-
-type Plan = base | late | lean | leaner
-
-// What can keep a save from replacing a layer's file, however often it's tried.
-type Obstacle = write_protected(Plan) | write_protected_folder
-
-const obstacles: List<Obstacle> =
-  Plan.all.map(plan => Obstacle.write_protected(plan)) + [Obstacle.write_protected_folder]
-
-fn Plan.file(self, folder: Str) -> Text { "{folder}/scenarios/{@name}.json" }
-
-fn Obstacle.put_in_place(self) {
-  match self {
-    :write_protected(plan) => file_details.chmod("plans/scenarios/{plan.name}.json", 0o444)
-    :write_protected_folder => file_details.chmod("plans/scenarios", 0o555)
-  }
-}
-
-test "a job is refused whole if it can't save one of its files, and is otherwise done"
-    with scenarios {
-  obstacle = each(obstacles)
-  with_plans(() => {
-    job = "{each("adopt", "delete")} {each(Plan.all).name}"
-    make_plans("twin")
-    unhindered = run_command("--store twin {job}")
-
-    // As with rm, a file's own protection doesn't keep it from being removed.
-    is_in_the_way = match obstacle {
-      :write_protected(plan) =>
-        read_file(plan.file("twin")) is some(saved) and read_file(plan.file("plans")) != saved
-      :write_protected_folder => saved_files("twin") != saved_files("plans")
-    }
-
-    obstacle.put_in_place()
-    (files, seen) = (saved_files("plans"), output("list"))
-    ran = run_command(job)
-    if is_in_the_way {
-      expect (ran.exit_code, ran.stdout) == (3, "") and ran.stderr.ends_with("access is denied\n")
-      expect saved_files("plans") == files and output("list") == seen
-    } else {
-      expect ran == unhindered and output("list") == output("--store twin list")
-      expect read_file("plans/pending.json") is none
-    }
-  })
-}
-
-test "an update is refused whole if it can't save one of its files" with scenarios {
-  with_plans(() => {
-    make_late_behind()
-    name = each("early", "later", "late")
-    file_details.chmod("plans/scenarios/{name}.json", 0o444)
-    was = output("list")
-    _ = output("update late --keep own --dry-run")
-    expect_error("update late --keep own", 3, "plans/scenarios/{name}.json: access is denied")
-    expect output("list") == was and read_file("plans/pending.json") is none
-  })
-}
-
-test "a recorded job is finished though I may not write its file" with scenarios {
-  with_plans(() => {
-    lean = output("show lean")
-    write_file("plans/pending.json", `{"adopt":"lean"}`)
-    file_details.chmod("plans/scenarios/late.json", 0o444)
-    expect output("set leaner tyres 5") == ""
-    expect output("show base") == lean and read_file("plans/pending.json") is none
-    expect_error("set late diesel 1", 3, "plans/scenarios/late.json: access is denied")
-  })
-}
-
-test "no write protection stops a recorded job, and every file keeps its mode" with scenarios {
-  with_plans(() => {
-    make_plans("twin")
-    for folder in ["plans", "twin"] { _ = output("--store {folder} adopt late") }
-    (record, job) = each(
-      (`{"adopt":"lean"}`, "adopt lean --overwrite"),
-      (`{"update":["lean","parent"]}`, "update lean --keep parent"),
-      (`{"delete":"lean"}`, "delete lean"),
-    )
-    _ = output("--store twin {job}")
-    write_file("plans/pending.json", record)
-    file_details.chmod("plans/pending.json", 0o444)
-    modes = Plan.all.map(_ => each(0o440, 0o664))
-    for plan in Plan.all {
-      file_details.chmod("plans/scenarios/{plan.name}.json", modes[Int(plan)])
-    }
-
-    expect_as_on_twin("branch next")
-    for plan in Plan.all {
-      saved = file_details.metadata("plans/scenarios/{plan.name}.json", follow: false) else continue
-      expect saved.mode == modes[Int(plan)]
-    }
-  })
-}
-
-test "whatever fails, a job on write-protected files is finished whole or left waiting"
-    with scenarios {
-  with_plans(() => {
-    write_file("plans/pending.json", `{"adopt":"lean"}`)
-    for plan in Plan.all {
-      file_details.chmod("plans/scenarios/{plan.name}.json", 0o444)
-    }
-
-    check_all_or_nothing("branch next", reads: reads)
-  })
-}
-
-test "whatever keeps an earlier job from being finished, the message says that it's waiting"
-    with scenarios {
-  with_plans(() => {
-    _ = output("adopt lean")
-    write_file("plans/pending.json", `{"update":["late","own"]}`)
-    var job = "`update late --keep own`"
-    match each(0..6) {
-      0 => file_details.chmod("plans", 0o555)
-      1 => file_details.chmod("plans/scenarios", 0o555)
-      2 => file_details.chmod("plans/scenarios/late.json", 0)
-      3 => set_disk_fault(:full)
-      4 => set_disk_fault(:error)
-      else => {
-        file_details.chmod("plans/pending.json", 0)
-        job = "but its record can't be read"
-      }
-    }
-
-    ran = run_command("set base diesel 1")
-    expect ran.exit_code == 3 and ran.stderr.contains("sealift: a job is waiting, {job}")
-  })
-}
-
-test "a command that can't finish an earlier job says which one is waiting" with scenarios {
-  with_plans(() => {
-    (record, job, file) = each(
-      (`{"adopt":"lean"}`, "adopt lean", "late"),
-      (`{"delete":"lean"}`, "delete lean", "leaner"),
-    )
-    write_file("plans/pending.json", record)
-    file_details.chmod("plans/scenarios", 0o555)
-    message = "a job is waiting, `{job}`, and has to be finished first: "
-      + "plans/scenarios/{file}.json: access is denied"
-    for command in ["set base lime 41", "branch next", "delete late"] {
-      expect_error(command, 3, message)
-    }
-  })
-}
-
-test "a job that the disk stops says that it's recorded, and is then finished" with scenarios {
-  with_plans(() => {
-    lean = output("show lean")
-
-    // Loading takes two syncs, and the record two more.
-    set_disk_fault(:error_after(4))
-    ran = run_command("adopt lean")
-    expect (ran.exit_code, ran.stdout) == (3, "")
-    expect ran.stderr.ends_with("The change is recorded, and the next one will finish saving it\n")
-
-    set_disk_fault(:ok)
-    expect output("branch next") == ""
-    expect output("show next") == lean and read_file("plans/pending.json") is none
-  })
 }
 
 // Otherwise the slower one could empty a base that someone had begun to fill.
