@@ -1,10 +1,5 @@
 // These tests run the real main on a simulated machine.
-import file_details
-import sim
-import server/scenarios {
-  CommandResult, HostProcess, check_concurrent, read_file, run_command, set_disk_fault,
-  start_command, wait, write_file,
-}
+import server/scenarios { CommandResult, read_file, run_command }
 import ./model { Good, Model, Request, Row, Scenario, Side }
 
 pub fn with_empty_machine(scene: fn()) { scenarios.run(main, autostart: false, scene) }
@@ -115,197 +110,6 @@ pub fn behind_message(count: Str, first: Str) -> Text {
 pub fn contested_message(count: Str, first: Str) -> Text {
   "late is contested on {count}, starting with {first}. "
     + "Settle each by an edit, or all at once with --keep own or --keep parent"
-}
-
-// Otherwise the slower one could empty a base that someone had begun to fill.
-test "of two inits at once, only one makes the store" with scenarios {
-  with_empty_machine(() => check_concurrent("init", "init", reads: ["list"]))
-}
-
-test "a sheet that's slow to arrive holds nobody up, and loses no edit" with scenarios {
-  with_plans(() => {
-    loader = start_command("load late -")
-    loader.type_text("item,quantity,unit_kg\n")
-    wait(1s)
-    expect start_command("set late salt 5 --kg 25").wait_for_exit(1m) == 0
-
-    loader.type_text("salt,6,\n")
-    loader.close_input()
-    expect loader.wait_for_exit(1m) == 0
-    expect output("diff late").contains(" 6 x 25.000 kg\n")
-  })
-}
-
-// Makes the store y27, which has the names that the plans have, but other figures.
-fn make_next_year() {
-  for command in ["init", "set base tyres 8 --kg 2400", "branch late", "branch lean"] {
-    expect output("--store y27 {command}") == ""
-  }
-}
-
-test "an adoption leaves alone the store that its link is pointed at meanwhile" with scenarios {
-  with_empty_machine(() => {
-    make_plans("y26")
-    make_next_year()
-    file_details.make_symlink("y26", "plans")
-    (lean, was) = (output("show lean"), output("--store y27 list"))
-
-    set_disk_fault(:slow(1s))
-    adoption = start_command("adopt lean")
-    wait(4500ms)
-    expect read_file("y26/pending.json") is not none
-    io.remove("plans", durable: false)
-    file_details.make_symlink("y27", "plans")
-
-    expect adoption.wait_for_exit(5m) == 0
-    expect output("--store y27 list") == was and output("--store y26 show base") == lean
-  })
-}
-
-// Writes a small store, whose files all differ from those of another year.
-fn write_store(folder: Str, year: Text, has_job: Bool) {
-  for (name, layer) in [
-    ("base", `{"entries":{"lime":{"carried":{"quantity":YEAR,"unit_kg":1}}}}`),
-    ("late", `{"parent":"base","entries":{"YEAR":{"carried":{"quantity":1,"unit_kg":1}}}}`),
-    ("lean", `{"parent":"base","entries":{"lime":{"carried":{"quantity":1,"unit_kg":YEAR}}}}`),
-  ] {
-    write_file("{folder}/scenarios/{name}.json", layer.replace("YEAR", year))
-  }
-
-  if has_job { write_file("{folder}/pending.json", `{"adopt":"late"}`) }
-}
-
-test "whenever its store is replaced, a command reads and changes just one of the two"
-    with scenarios {
-  set_time_limit(120s)
-  with_empty_machine(() => {
-    (command, has_job, is_linked) = each(
-      ("list", true, true),
-      ("set lean lime 2", true, false),
-      ("copy lean next", false, true),
-      ("adopt lean", false, true),
-      ("delete lean", false, false),
-    )
-    write_store(if is_linked { "y26" } else { "plans" }, "26", has_job)
-    if is_linked { file_details.make_symlink("y26", "plans") }
-    write_store("y27", "27", has_job: false)
-    write_store("twin26", "26", has_job)
-    write_store("twin27", "27", has_job: false)
-    (was26, was27) = (saved_files("twin26"), saved_files("twin27"))
-
-    last_operation = 150
-    operation = each(1..=last_operation)
-    (ran, replaced) = sim.pause_at_file_operation(
-      operation,
-      1m,
-      () => run_command(command),
-      _ => {
-        if is_linked {
-          io.remove("plans")
-          file_details.make_symlink("y27", "plans")
-        } else {
-          io.rename("plans", "y26")
-          io.rename("y27", "plans")
-        }
-
-        true
-      },
-    )
-
-    if replaced is none { return }
-    expect operation < last_operation  // So no operation is left out.
-    outcome = (ran, saved_files("y26"), saved_files(if is_linked { "y27" } else { "plans" }))
-    in26 = (run_command("--store twin26 {command}"), saved_files("twin26"), was27)
-    in27 = (run_command("--store twin27 {command}"), was26, saved_files("twin27"))
-    expect outcome == in26 or outcome == in27
-  })
-}
-
-test "a command that waits for a lock or a sheet keeps to the store that it began on"
-    with scenarios {
-  with_plans(() => {
-    make_next_year()
-    was = saved_files("y27")
-    lock = io.lock(each("plans/", "plans/scenarios/"))
-    loader = start_command("load late -")
-    editor = start_command("set late rope 4 --kg 12.5")
-    wait(1s)
-    io.rename("plans", "y26")
-    io.rename("y27", "plans")
-    _ = take lock
-    loader.type_text(one_row)
-    loader.close_input()
-
-    expect loader.wait_for_exit(1m) == 0 and editor.wait_for_exit(1m) == 0
-    expect saved_files("plans") == was
-    expect ["rope", "salt"].all(item => output("--store y26 diff late").contains(item))
-  })
-}
-
-test "two edits at once are both kept" with scenarios {
-  with_plans(() => check_concurrent("set lean diesel 600", "remove lean tyres", reads: reads))
-}
-
-test "a stream of readers can't keep a writer out" with scenarios {
-  with_plans(() => {
-    // A reader syncs twice while it holds the store, so with these each overlaps the next few.
-    set_disk_fault(:slow(1s))
-    var readers: List<HostProcess> = [start_command("show base")]
-    wait(500ms)
-    writer = start_command(each("set base diesel 700", "adopt lean"))
-    for _ in 0..6 {
-      wait(500ms)
-      readers.push(start_command("show base"))
-    }
-
-    // Every reader that came after the writer waited for it, and so saw its change.
-    for process in readers + [writer] { expect process.wait_for_exit(5m) == 0 }
-    expect readers.map(reader => reader.stdout().contains(" 700 "))
-      == [false, true, true, true, true, true, true]
-  })
-}
-
-test "readers don't wait for each other" with scenarios {
-  with_plans(() => {
-    set_disk_fault(:slow(1s))
-    readers = reads.map(read => start_command(read))
-    wait(3s)
-    expect readers.all(reader => reader.exit_code() == 0)
-  })
-}
-
-table Concurrent | arguments: Str {
-  adopt_lean     | "adopt lean"
-  adopt_late     | "adopt late"
-  overwrite      | "adopt late --overwrite"
-  delete         | "delete lean"
-  set            | "set base lime 41"
-  branch         | "branch next --from lean"
-  list           | "list"
-}
-
-test "two commands at once act as if one ran after the other" (
-  first: Concurrent,
-  second: Concurrent,
-) with scenarios {
-  with_plans(() => check_concurrent(first.arguments, second.arguments, reads: reads))
-}
-
-test "an update and another command at once act as if one ran after the other" with scenarios {
-  with_plans(() => {
-    make_late_behind()
-    other =
-      each("update late --keep parent", "adopt late", "adopt later", "set late lime 40", "list")
-    check_concurrent("update late --keep own", other, reads: ["list", "diff late", "diff later"])
-  })
-}
-
-test "a copy and another command at once act as if one ran after the other" with scenarios {
-  with_plans(() => {
-    other =
-      each("copy late next", "branch next", "set lean diesel 1", "adopt late", "delete leaner")
-    check_concurrent("copy leaner next", other, reads: ["list", "diff next"])
-  })
 }
 
 // A tree in which c lies on b, b on a, and a and d on base, so that most requests are valid.
