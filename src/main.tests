@@ -1,6 +1,6 @@
 // The helpers that the tests in src/end_to_end/ share. Those run the real main on a simulated
 // machine.
-import server/scenarios { CommandResult, read_file, run_command }
+import server/scenarios { CommandResult, read_file, run_command, write_file }
 
 pub fn with_empty_machine(scene: fn()) { scenarios.run(main, autostart: false, scene) }
 
@@ -49,6 +49,23 @@ pub fn expect_as_on_twin(command: Str) {
   is_reader = ["list", "show", "diff", "--dry-run"].any(word => command.contains(word))
   expect saved_files("plans") == if is_reader { was } else { saved_files("twin") }
 }
+
+// Writes a layer's file by hand, as an earlier run would have left it. Each entry is an item and
+// its JSON.
+pub fn write_layer(name: Str, parent: Str?, entries: [(Str, Text)], folder: Str = "plans") {
+  parent_field = if parent is some(beneath) { "\"parent\":\"{beneath}\"," } else { "" }
+  fields = entries.map(((item, entry)) => "\"{item}\":{entry}").join(",")
+  write_file("{folder}/scenarios/{name}.json", "\{{parent_field}\"entries\":\{{fields}}}\n")
+}
+
+pub fn carried(quantity: Int, unit_kg: Str) -> Text {
+  "\{\"carried\":\{\"quantity\":{quantity},\"unit_kg\":{unit_kg}}}"
+}
+
+pub const removed = `"removed"`
+
+// Makes an entry held or contested.
+pub fn marked(kind: Str, figures: Str) -> Text { "\{\"{kind}\":{figures}}" }
 
 // Makes a store in which late and lean lie on base, and leaner on lean.
 pub fn make_plans(folder: Str) {

@@ -1,8 +1,8 @@
 // Which entries are held or contested, and what that means for a scenario that's behind.
-import server/scenarios { run_command, write_file }
+import server/scenarios { run_command }
 import /src/main {
-  behind_message, behind_scenarios, contested_items, expect_error, held_items, output, saved_files,
-  with_plans,
+  behind_message, behind_scenarios, carried, contested_items, expect_error, held_items, marked,
+  output, removed, saved_files, with_plans, write_layer,
 }
 
 test "diff marks the entries that an adoption wrote as shields, and no others" with scenarios {
@@ -39,10 +39,10 @@ test "an edit ends its item's hold if it succeeds, even with the same figures" w
 
 test "an edit settles a contested entry if it succeeds, even with the same figures" with scenarios {
   with_plans(() => {
-    write_file(
-      "plans/scenarios/late.json",
-      `{"parent":"base","entries":{"diesel":{"contested":{"carried":{"quantity":950,"unit_kg":180}}},"lime":{"contested":"removed"}}}`,
-    )
+    write_layer("late", "base", [
+      ("diesel", marked("contested", carried(950, "180"))),
+      ("lime", marked("contested", removed)),
+    ])
     (command, row, exit_code, left) = each(
       ("set late diesel 950", "", 0, "lime"),
       ("remove late diesel", "", 0, "lime"),
@@ -148,13 +148,7 @@ test "a scenario is behind while a held or contested entry differs from its pare
   with_plans(() => {
     (kind, count) =
       each(("held", "1 item (1 held, 0 contested)"), ("contested", "1 item (0 held, 1 contested)"))
-    write_file(
-      "plans/scenarios/late.json",
-      `{"parent":"base","entries":{"lime":{"KIND":{"carried":{"quantity":40,"unit_kg":1000}}}}}`.replace(
-        "KIND",
-        kind,
-      ),
-    )
+    write_layer("late", "base", [("lime", marked(kind, carried(40, "1000")))])
     expect behind_scenarios().is_empty()
 
     expect output(each("set base lime 41", "set base lime 40 --kg 999", "remove base lime")) == ""

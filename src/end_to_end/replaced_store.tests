@@ -3,7 +3,9 @@ import file_details
 import io
 import sim
 import server/scenarios { read_file, run_command, set_disk_fault, start_command, wait, write_file }
-import /src/main { make_plans, one_row, output, saved_files, with_empty_machine, with_plans }
+import /src/main {
+  carried, make_plans, one_row, output, saved_files, with_empty_machine, with_plans, write_layer,
+}
 
 // Makes the store y27, which has the names that the plans have, but other figures.
 fn make_next_year() {
@@ -32,15 +34,10 @@ test "an adoption leaves alone the store that its link is pointed at meanwhile" 
 }
 
 // Writes a small store, whose files all differ from those of another year.
-fn write_store(folder: Str, year: Text, has_job: Bool) {
-  for (name, layer) in [
-    ("base", `{"entries":{"lime":{"carried":{"quantity":YEAR,"unit_kg":1}}}}`),
-    ("late", `{"parent":"base","entries":{"YEAR":{"carried":{"quantity":1,"unit_kg":1}}}}`),
-    ("lean", `{"parent":"base","entries":{"lime":{"carried":{"quantity":1,"unit_kg":YEAR}}}}`),
-  ] {
-    write_file("{folder}/scenarios/{name}.json", layer.replace("YEAR", year))
-  }
-
+fn write_store(folder: Str, year: Int, has_job: Bool) {
+  write_layer("base", none, [("lime", carried(year, "1"))], folder)
+  write_layer("late", "base", [("{year}", carried(1, "1"))], folder)
+  write_layer("lean", "base", [("lime", carried(1, "{year}"))], folder)
   if has_job { write_file("{folder}/pending.json", `{"adopt":"late"}`) }
 }
 
@@ -55,11 +52,11 @@ test "whenever its store is replaced, a command reads and changes just one of th
       ("adopt lean", false, true),
       ("delete lean", false, false),
     )
-    write_store(if is_linked { "y26" } else { "plans" }, "26", has_job)
+    write_store(if is_linked { "y26" } else { "plans" }, 26, has_job)
     if is_linked { file_details.make_symlink("y26", "plans") }
-    write_store("y27", "27", has_job: false)
-    write_store("twin26", "26", has_job)
-    write_store("twin27", "27", has_job: false)
+    write_store("y27", 27, has_job: false)
+    write_store("twin26", 26, has_job)
+    write_store("twin27", 27, has_job: false)
     (was26, was27) = (saved_files("twin26"), saved_files("twin27"))
 
     last_operation = 150

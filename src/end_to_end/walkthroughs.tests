@@ -1,7 +1,8 @@
 // A planner's longer sessions, from a store that's already on the disk, with all that they print.
 import server/scenarios { CommandResult, run_command, write_file }
 import /src/main {
-  behind_message, contested_message, expect_error, output, saved_files, with_empty_machine,
+  behind_message, carried, contested_message, expect_error, output, removed, saved_files,
+  with_empty_machine, write_layer,
 }
 
 fn weight_message(item: Str, kind: Str, here: Str, inherited: Str) -> Text {
@@ -9,22 +10,19 @@ fn weight_message(item: Str, kind: Str, here: Str, inherited: Str) -> Text {
     + "so it needs a unit weight"
 }
 
-test "a quantity alone doesn't bring back a corrected weight, as in the owner's example"
-    with scenarios {
+test "a quantity alone doesn't bring back a weight that an adoption corrected" with scenarios {
   with_empty_machine(() => {
-    for (name, layer) in [
-      (
-        "base",
-        `{"entries":{"diesel":{"carried":{"quantity":900,"unit_kg":180.000}},"lime":{"carried":{"quantity":40,"unit_kg":1000.000}},"rope":{"carried":{"quantity":4,"unit_kg":12.500}}}}`,
-      ),
-      (
-        "fix",
-        `{"parent":"base","entries":{"diesel":{"carried":{"quantity":700,"unit_kg":180.000}},"lime":{"carried":{"quantity":40,"unit_kg":1100.000}},"rope":{"carried":{"quantity":4,"unit_kg":13.000}}}}`,
-      ),
-      ("late", `{"parent":"base","entries":{"rope":{"carried":{"quantity":6,"unit_kg":12.500}}}}`),
-    ] {
-      write_file("plans/scenarios/{name}.json", "{layer}\n")
-    }
+    write_layer("base", none, [
+      ("diesel", carried(900, "180.000")),
+      ("lime", carried(40, "1000.000")),
+      ("rope", carried(4, "12.500")),
+    ])
+    write_layer("fix", "base", [
+      ("diesel", carried(700, "180.000")),
+      ("lime", carried(40, "1100.000")),
+      ("rope", carried(4, "13.000")),
+    ])
+    write_layer("late", "base", [("rope", carried(6, "12.500"))])
 
     expect output("adopt fix --brief") == """
       shield late
@@ -69,24 +67,15 @@ test "a quantity alone doesn't bring back a corrected weight, as in the owner's 
   })
 }
 
-test "a store from before there were holds goes through the owner's example" with scenarios {
+test "in a store with only own entries, a second plan is adopted once its holds are settled"
+    with scenarios {
   with_empty_machine(() => {
-    for (name, layer) in [
-      (
-        "base",
-        `{"entries":{"diesel":{"carried":{"quantity":900,"unit_kg":180.000}},"lime":{"carried":{"quantity":40,"unit_kg":1000.000}}}}`,
-      ),
-      (
-        "lean",
-        `{"parent":"base","entries":{"lime":"removed","tyres":{"carried":{"quantity":8,"unit_kg":2400.500}}}}`,
-      ),
-      (
-        "late",
-        `{"parent":"base","entries":{"diesel":{"carried":{"quantity":950,"unit_kg":180.000}}}}`,
-      ),
-    ] {
-      write_file("plans/scenarios/{name}.json", "{layer}\n")
-    }
+    write_layer("base", none, [
+      ("diesel", carried(900, "180.000")),
+      ("lime", carried(40, "1000.000")),
+    ])
+    write_layer("lean", "base", [("lime", removed), ("tyres", carried(8, "2400.500"))])
+    write_layer("late", "base", [("diesel", carried(950, "180.000"))])
 
     expect output("adopt lean --brief") == """
       shield late
@@ -141,33 +130,24 @@ test "a store from before there were holds goes through the owner's example" wit
   })
 }
 
-test "two plans are combined as in the owner's example" with scenarios {
+test "an update combines two plans, and leaves the scenario on top behind" with scenarios {
   with_empty_machine(() => {
-    for (name, layer) in [
-      (
-        "base",
-        `{"entries":{"diesel":{"carried":{"quantity":900,"unit_kg":180.000}},"lime":{"carried":{"quantity":40,"unit_kg":1000.000}}}}`,
-      ),
-      (
-        "lean",
-        `{"parent":"base","entries":{"diesel":{"carried":{"quantity":700,"unit_kg":180.000}},"lime":"removed","tyres":{"carried":{"quantity":8,"unit_kg":2400.500}}}}`,
-      ),
-      (
-        "late",
-        `{"parent":"base","entries":{"diesel":{"carried":{"quantity":950,"unit_kg":180.000}},"rope":{"carried":{"quantity":4,"unit_kg":12.500}}}}`,
-      ),
-      (
-        "later",
-        `{"parent":"late","entries":{"lime":{"carried":{"quantity":45,"unit_kg":1000.000}}}}`,
-      ),
-      ("wet", `{"parent":"base","entries":{}}`),
-      (
-        "wetter",
-        `{"parent":"wet","entries":{"diesel":{"carried":{"quantity":1000,"unit_kg":180.000}}}}`,
-      ),
-    ] {
-      write_file("plans/scenarios/{name}.json", "{layer}\n")
-    }
+    write_layer("base", none, [
+      ("diesel", carried(900, "180.000")),
+      ("lime", carried(40, "1000.000")),
+    ])
+    write_layer("lean", "base", [
+      ("diesel", carried(700, "180.000")),
+      ("lime", removed),
+      ("tyres", carried(8, "2400.500")),
+    ])
+    write_layer("late", "base", [
+      ("diesel", carried(950, "180.000")),
+      ("rope", carried(4, "12.500")),
+    ])
+    write_layer("later", "late", [("lime", carried(45, "1000.000"))])
+    write_layer("wet", "base", [])
+    write_layer("wetter", "wet", [("diesel", carried(1000, "180.000"))])
 
     expect output("adopt lean --brief") == """
       shield late
@@ -254,28 +234,26 @@ test "two plans are combined as in the owner's example" with scenarios {
   })
 }
 
-test "a plan is copied as in the owner's example" with scenarios {
+test "a plan that's two layers up is copied, and one adoption takes the copy into base"
+    with scenarios {
   with_empty_machine(() => {
-    for (name, layer) in [
-      (
-        "base",
-        `{"entries":{"diesel":{"carried":{"quantity":900,"unit_kg":180.000}},"lime":{"carried":{"quantity":40,"unit_kg":1000.000}},"rope":{"carried":{"quantity":4,"unit_kg":12.500}}}}`,
-      ),
-      (
-        "late",
-        `{"parent":"base","entries":{"diesel":{"carried":{"quantity":950,"unit_kg":180.000}},"lime":"removed","salt":{"carried":{"quantity":2,"unit_kg":25.000}},"tyres":{"carried":{"quantity":8,"unit_kg":2400.500}}}}`,
-      ),
-      (
-        "later",
-        `{"parent":"late","entries":{"diesel":{"carried":{"quantity":900,"unit_kg":180.000}},"rope":{"carried":{"quantity":4,"unit_kg":13.000}},"salt":"removed"}}`,
-      ),
-      (
-        "latest",
-        `{"parent":"later","entries":{"tyres":{"carried":{"quantity":10,"unit_kg":2400.500}}}}`,
-      ),
-    ] {
-      write_file("plans/scenarios/{name}.json", "{layer}\n")
-    }
+    write_layer("base", none, [
+      ("diesel", carried(900, "180.000")),
+      ("lime", carried(40, "1000.000")),
+      ("rope", carried(4, "12.500")),
+    ])
+    write_layer("late", "base", [
+      ("diesel", carried(950, "180.000")),
+      ("lime", removed),
+      ("salt", carried(2, "25.000")),
+      ("tyres", carried(8, "2400.500")),
+    ])
+    write_layer("later", "late", [
+      ("diesel", carried(900, "180.000")),
+      ("rope", carried(4, "13.000")),
+      ("salt", removed),
+    ])
+    write_layer("latest", "later", [("tyres", carried(10, "2400.500"))])
 
     expect output("copy later trial") == ""
     expect output("diff trial") == """
