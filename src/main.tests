@@ -1,5 +1,6 @@
 // The helpers that the tests in src/end_to_end/ share. Those run the real main on a simulated
 // machine.
+import file_trees
 import server/scenarios { CommandResult, read_file, run_command, write_file }
 
 pub fn with_empty_machine(scene: fn()) { scenarios.run(main, autostart: false, scene) }
@@ -35,10 +36,17 @@ pub fn behind_scenarios() -> List<Text> {
   lines.map(line => Text(line.cut(' ').0))
 }
 
-// The store's files, which are none where they're missing.
-pub fn saved_files(folder: Str) -> List<Text?> {
-  layers = ["base", "late", "lean", "leaner", "next"].map(name => "scenarios/{name}.json")
-  (layers + ["pending.json"]).map(file => read_file("{folder}/{file}"))
+// Returns the contents of all of a store's files, by their paths there.
+pub fn saved_files(folder: Str) -> Map<Text, Text?> {
+  top: Path = "./{folder}"
+  files = saved_names("{top}/scenarios").map(name => "scenarios/{name}")
+    + saved_names(top).filter(name => name != "scenarios")
+  Map.of(files, file => (file, read_file("{folder}/{file}")))
+}
+
+// A killed save's draft is left out. It was never synced, so a power cut may change it at any time.
+fn saved_names(folder: Path) -> List<Text> {
+  io.list_names(folder).filter(name => not file_trees.is_unfinished(name))
 }
 
 // Expects a command to treat plans, where a job was interrupted, just as it treats `twin`.
