@@ -1,5 +1,5 @@
 // Generated runs of commands. Most are compared with the plain model in src/model.tests.
-import server/scenarios { run_command }
+import server/scenarios { CommandResult, run_command }
 import /src/main { behind_scenarios, contested_items, output, single_spaced, with_empty_machine }
 import /src/model { Good, Model, Request, Row, Scenario, Side }
 
@@ -29,13 +29,30 @@ fn lead_in(has_conflict: Bool) -> List<Request> {
 }
 
 type Requests = List<Request> where it.size <= 24
+type FewRequests = List<Request> where it.size <= 8
+
+fn run_request(request: Request) -> CommandResult {
+  run_command(request.arguments(), input: request.input())
+}
+
+// Makes a new store and a new model, gives both the requests, and returns the model.
+fn replay(requests: [Request]) -> Model {
+  expect output("init") == ""
+  var plain = Model.new()
+  for request in requests {
+    _ = run_request(request)
+    plain = plain.after(request) else continue
+  }
+
+  plain
+}
 
 test "every command agrees with a plain model" (requests: Requests) with scenarios {
   with_empty_machine(() => {
     expect output("init") == ""
     var plain = Model.new()
     for request in lead_in(each(false, true)) + requests {
-      ran = run_command(request.arguments(), input: request.input())
+      ran = run_request(request)
       next = plain.after(request)
       expect ran.exit_code == if next is none { 1 } else { 0 }
       if next is some(changed) {
@@ -57,21 +74,13 @@ test "every command agrees with a plain model" (requests: Requests) with scenari
   })
 }
 
-type FewRequests = List<Request> where it.size <= 8
-
 // The opening takes every name, so few generated copies would succeed. This one frees d for it.
 test "a copy agrees with the model, and is behind only if a layer that it came from is" (
   requests: FewRequests,
   source: Scenario,
 ) with scenarios {
   with_empty_machine(() => {
-    expect output("init") == ""
-    var plain = Model.new()
-    for request in lead_in(each(false, true)) + requests + [Request.delete(:d)] {
-      _ = run_command(request.arguments(), input: request.input())
-      plain = plain.after(request) else continue
-    }
-
+    plain = replay(lead_in(each(false, true)) + requests + [Request.delete(:d)])
     behind = behind_scenarios()
     ran = run_command("copy {source.name} d")
     next = plain.after(:copy(source, :d))
@@ -96,13 +105,7 @@ test "a quantity alone agrees with the model, whatever entry it meets" (
   is_sheet: Bool,
 ) with scenarios {
   with_empty_machine(() => {
-    expect output("init") == ""
-    var plain = Model.new()
-    for request in lead_in(true) + requests {
-      _ = run_command(request.arguments(), input: request.input())
-      plain = plain.after(request) else continue
-    }
-
+    var plain = replay(lead_in(true) + requests)
     for name in plain.names().reversed() {
       for good in Good.all {
         request: Request = if is_sheet {
@@ -111,7 +114,7 @@ test "a quantity alone agrees with the model, whatever entry it meets" (
           :set(name, good, 1, none)
         }
 
-        ran = run_command(request.arguments(), input: request.input())
+        ran = run_request(request)
         expect ran.exit_code == if plain.after(request) is none { 1 } else { 0 }
         plain = plain.after(request) else continue
       }
@@ -142,7 +145,7 @@ test "an adoption changes a figure only to one that a planner chose, and nobody 
         + Scenario.all.map(name => Request.adopt(name, overwrite: false)) {
       receiver = if request is :adopt(name, _) { parents.get(name) } else { none }
       was = if receiver is some(name) { Good.all.map(good => shown(name, good)) } else { [] }
-      if run_command(request.arguments(), input: request.input()).exit_code != 0 { continue }
+      if run_request(request).exit_code != 0 { continue }
 
       match request {
         :branch(name, from) => parents[name] = from

@@ -154,25 +154,41 @@ test "wherever a job is cut off, the next one starts from all of it or none" wit
   })
 }
 
+// What can keep a recorded update of late from being finished.
+type Obstacle =
+  | write_protected_store
+  | write_protected_scenarios
+  | unreadable_layer
+  | unreadable_record
+  | full_disk
+  | failing_disk
+
+fn Obstacle.put_in_place(self) {
+  match self {
+    :write_protected_store => file_details.chmod("plans", 0o555)
+    :write_protected_scenarios => file_details.chmod("plans/scenarios", 0o555)
+    :unreadable_layer => file_details.chmod("plans/scenarios/late.json", 0)
+    :unreadable_record => file_details.chmod("plans/pending.json", 0)
+    :full_disk => set_disk_fault(:full)
+    :failing_disk => set_disk_fault(:error)
+  }
+}
+
 test "whatever keeps an earlier job from being finished, the message says that it's waiting"
     with scenarios {
   with_plans(() => {
     _ = output("adopt lean")
     write_file("plans/pending.json", `{"update":["late","own"]}`)
-    var job = "`update late --keep own`"
-    match each(0..6) {
-      0 => file_details.chmod("plans", 0o555)
-      1 => file_details.chmod("plans/scenarios", 0o555)
-      2 => file_details.chmod("plans/scenarios/late.json", 0)
-      3 => set_disk_fault(:full)
-      4 => set_disk_fault(:error)
-      else => {
-        file_details.chmod("plans/pending.json", 0)
-        job = "but its record can't be read"
-      }
-    }
+    obstacle = each(Obstacle.all)
+    obstacle.put_in_place()
 
     ran = run_command("set base diesel 1")
+    job = if obstacle is :unreadable_record {
+      "but its record can't be read"
+    } else {
+      "`update late --keep own`"
+    }
+
     expect ran.exit_code == 3 and ran.stderr.contains("sealift: a job is waiting, {job}")
   })
 }
