@@ -106,6 +106,16 @@ test "no command passes over a file that it can't read, or writes beside one" wi
   })
 }
 
+test "a damaged layer is reported before a damaged record" with scenarios {
+  with_plans(() => {
+    write_file("plans/pending.json", "")
+    write_file("plans/scenarios/late.json", "")
+    for command in ["list", "branch next"] {
+      expect_error(command, 3, "the store is damaged: late.json: must be JSON, but is empty")
+    }
+  })
+}
+
 fn link_message(file: Str) -> Text {
   "the store is damaged: {file}: it's a symbolic link, and each layer needs a file of its own"
 }

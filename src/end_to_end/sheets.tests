@@ -1,6 +1,8 @@
 // Loading a scenario's items from a CSV sheet.
 import server/scenarios { CommandResult, run_command, write_file }
-import /src/main { expect_error, output, saved_files, single_spaced, with_plans }
+import /src/main {
+  expect_error, one_row, output, saved_files, single_spaced, with_empty_machine, with_plans,
+}
 
 test "a sheet sets and removes items" with scenarios {
   with_plans(() => {
@@ -194,6 +196,21 @@ test "a sheet may remove an item just when the scenario or its parent ships it" 
     for exit_code in exit_codes {
       expect run_command("load {scenario} out.csv").exit_code == exit_code
       expect not output("show {scenario}").contains(item)
+    }
+  })
+}
+
+test "a sheet that can't be read is reported before a missing store, and a bad row after it"
+    with scenarios {
+  with_empty_machine(() => {
+    expect_error("load base nil.csv", 1, "nil.csv: no such file or folder")
+    write_file("bad.csv", [0xf8])
+    expect_error("load base bad.csv", 1, "the sheet isn't UTF-8")
+
+    no_store = "sealift: there's no store here: make one with `init`, or name one with --store\n"
+    for sheet in [one_row, "item,quantity,unit_kg\nsalt,many,25\n"] {
+      expect run_command("load base -", input: sheet)
+        == CommandResult { exit_code: 3, stderr: no_store }
     }
   })
 }

@@ -294,3 +294,72 @@ test "a plan that's two layers up is copied, and one adoption takes the copy int
       """
   })
 }
+
+test "work goes on after an adoption that was only recorded, until a layer loses its parent"
+    with scenarios {
+  with_empty_machine(() => {
+    write_layer("base", none, [
+      ("diesel", carried(900, "180.000")),
+      ("lime", carried(40, "1000.000")),
+    ])
+    write_layer("lean", "base", [
+      ("diesel", carried(700, "180.000")),
+      ("lime", removed),
+      ("tyres", carried(8, "2400.500")),
+    ])
+    write_layer("late", "base", [("rope", carried(0, "12.500"))])
+    write_file("plans/pending.json", `{"adopt":"lean"}` + "\n")
+
+    expect output("show base") == """
+      item          quantity   unit kg          kg
+      diesel             700   180.000  126000.000
+      tyres                8  2400.500   19204.000
+      total weight                      145204.000
+
+      """
+    expect output("update late") == """
+      update late
+
+      base                before             after
+        diesel  700 x 180.000 kg  700 x 180.000 kg
+        tyres    8 x 2400.500 kg   8 x 2400.500 kg
+
+      late                before             after
+        diesel  900 x 180.000 kg  700 x 180.000 kg
+        lime    40 x 1000.000 kg              none
+        rope       0 x 12.500 kg     0 x 12.500 kg
+        tyres               none   8 x 2400.500 kg
+
+      lean                before             after
+        diesel  700 x 180.000 kg  700 x 180.000 kg
+        tyres    8 x 2400.500 kg   8 x 2400.500 kg
+
+      scenario   kg before    kg after  figures
+      base      145204.000  145204.000  unchanged
+      late      202000.000  145204.000  changed
+      lean      145204.000  145204.000  unchanged
+
+      """
+
+    write_file(
+      "late.csv",
+      "\u{feff}\r\n\"two\r\nlines\",item,quantity,unit_kg\r\n\r\nx,salt,2,25\r\nx,rope,many,\r\n",
+    )
+    bad_quantity = `a quantity is a whole number from 0 up, or "removed", on line 6`
+    expect_error("load late late.csv", 1, bad_quantity)
+    tabbed = run_command("load late -", input: "item,quantity,unit_kg\n\"salt\"\t,2,25\n")
+    expect (tabbed.exit_code, tabbed.stdout) == (1, "") and tabbed.stderr.contains("line 2")
+    expect output("show late") == """
+      item          quantity   unit kg          kg
+      diesel             700   180.000  126000.000
+      rope                 0    12.500       0.000
+      tyres                8  2400.500   19204.000
+      total weight                      145204.000
+
+      """
+
+    write_layer("stray", "gone", [])
+    stray = "the store is damaged: stray.json: its parents don't lead down to base"
+    expect_error("branch next", 3, stray)
+  })
+}
