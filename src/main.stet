@@ -13,8 +13,8 @@ import ./tree { Name, Refusal, base }
 
 // Only these call the saves, so no layer gets past their limit on its size.
 claim never uses io.Folder.save except [store.save_layer, store.record]
-claim never uses io.Folder.save_new except [store.save_new_layer]
-claim never uses file_changes.PendingFile.commit except [store.save_step]
+claim never uses io.Folder.save_new except [store.save_layer]
+claim never uses file_changes.PendingFile.commit except [store.save_layer]
 
 // Nothing is saved by a path, which might have come to name another store.
 claim never uses io.save

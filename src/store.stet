@@ -92,7 +92,7 @@ pub fn init(store: Store) {
     fail Problem.damaged(pending_file, "its scenarios are missing")
   }
 
-  save_new_layer(store, base, Layer { parent: none, entries: Map() })
+  save_layer(store, base, Layer { parent: none, entries: Map() }, replacing: :nothing)
 }
 
 // Returns all the scenarios as they were at one moment. It changes no file.
@@ -114,10 +114,9 @@ pub fn change_layer<E>(store: Store, name: Name, change: fn(edit Tree) fails E) 
 
   _lock = lock(store, shared: false)
   var tree = recover(store)
-  is_new = not tree.has(name)
+  replacing: Replacing = if tree.has(name) { :writable_file } else { :nothing }
   change(edit tree)
-  layer = tree.layers[name]
-  if is_new { save_new_layer(store, name, layer) } else { save_layer(store, name, layer) }
+  save_layer(store, name, tree.layers[name], replacing)
 }
 
 // Adopts, updates or deletes a scenario.
@@ -254,7 +253,7 @@ fn finish(store: Store, edit tree: Tree, job: Job) -> List<Step> {
   var steps = List<Step>()
   resume(edit tree, job, (stage, step) => {
     match stage.layers.get(step.name) {
-      some(layer) => save_step(store, step.name, layer)
+      some(layer) => save_layer(store, step.name, layer, replacing: :any_file)
       none => store.scenarios.remove(layer_file(step.name))
     }
 
@@ -369,20 +368,35 @@ fn stack(take layers: Map<Name, Layer>) -> Tree {
   tree
 }
 
-fn save_layer(store: Store, name: Name, layer: Layer) {
+// What a save may replace.
+type Replacing =
+  | nothing        // for a new layer, whose name may be another's on a disk that ignores case
+  | writable_file  // for an edit
+  | any_file       // for a step of a recorded job, which write protection mustn't stop
+
+fn save_layer(store: Store, name: Name, layer: Layer, replacing: Replacing) {
   // A larger file could be written but never read back, which would lock everyone out.
+  claim before io.Folder.save_new(_, _, contents, _, _) { contents.size <= json.max_size }
   claim before io.Folder.save(_, _, contents, _, _) { contents.size <= json.max_size }
-
-  store.scenarios.save(layer_file(name), encode(store.scenarios.name, name, layer, json.max_size))
-}
-
-// Saves a layer for a recorded job, which needs leave to replace the file, but not to write it.
-fn save_step(store: Store, name: Name, layer: Layer) {
   claim before take_over(_, _, contents) { contents.size <= json.max_size }
 
-  save_layer(store, name, layer) catch io.Error { reason: :denied, .. } {
-    contents = encode(store.scenarios.name, name, layer, json.max_size)
-    take_over(store.scenarios, layer_file(name), contents)
+  // It replaces no more than it was told that it may.
+  claim if replacing is :nothing { io.Folder.save never called }
+  claim if replacing is not :any_file { take_over never called }
+
+  file = layer_file(name)
+  contents = encode(store.scenarios.name, name, layer, json.max_size)
+  match replacing {
+    :nothing => store.scenarios.save_new(file, contents) catch io.Error { reason: :exists, .. } {
+      fail Refusal.name_alike(name)
+    }
+    :writable_file => store.scenarios.save(file, contents)
+
+    // An ordinary save keeps more of the old file, such as its extended attributes, so it's the
+    // better one wherever it's allowed. Trying it is the only sure way to learn whether it is.
+    :any_file => store.scenarios.save(file, contents) catch io.Error { reason: :denied, .. } {
+      take_over(store.scenarios, file, contents)
+    }
   }
 }
 
@@ -401,16 +415,6 @@ fn take_over(folder: io.Folder, file: Str, contents: [u8]) {
 fn keep_permissions(original: io.File, draft: OpenFile) {
   if file_details.copy_permissions(original, draft) { return }
   file_details.set_metadata(draft, mode: file_details.metadata_of(original).mode & 0o777)
-}
-
-// This never replaces a file. On a disk that ignores case, a new name may be another layer's.
-fn save_new_layer(store: Store, name: Name, layer: Layer) {
-  claim before io.Folder.save_new(_, _, contents, _, _) { contents.size <= json.max_size }
-
-  contents = encode(store.scenarios.name, name, layer, json.max_size)
-  store.scenarios.save_new(layer_file(name), contents) catch io.Error { reason: :exists, .. } {
-    fail Refusal.name_alike(name)
-  }
 }
 
 // Returns the contents of a layer's file. `folder` is only for the message.
