@@ -12,6 +12,7 @@ import io
 import json
 import system { OpenFile }
 import unix { FileControl }
+import ./deferred { Deferred }
 import ./fold { Job, Outcome, Step }
 import ./tree { Layer, Name, Refusal, Tree, base }
 
@@ -218,20 +219,23 @@ fn lock(store: Store, shared: Bool) -> io.Lock {
 fn recover(store: Store) -> Tree {
   claim before finish(_, _, job) { last pending_job returned some(found) and found == job }
 
-  var tree = {
-    loaded = load(store)
+  // A damaged layer is reported at once, but a failure of the disk has to name any waiting job.
+  loaded: Deferred<Tree, io.Error> = {
+    tree = load(store)
     remove_drafts(store)
-    loaded
+    :done(tree)
   } catch io.Error(error) {
-    job = pending_job(store) else fail error
+    :failed(error)
+  }
+
+  job = pending_job(store) else return loaded.get()
+  {
+    var tree = loaded.get()
+    _ = finish(store, edit tree, job)
+    tree
+  } catch io.Error(error) {
     fail Problem.waiting(job, error)
   }
-
-  if pending_job(store) is some(job) {
-    _ = finish(store, edit tree, job) catch io.Error(error) { fail Problem.waiting(job, error) }
-  }
-
-  tree
 }
 
 // Removes the hidden files that killed saves left. None is in use, since this run holds the store.

@@ -1,0 +1,10 @@
+// How a call ended, for one that has to be made early, but whose failure is reported later.
+pub type Deferred<T, E> = done(T) | failed(E)
+
+// Returns what the call returned, or fails as it did.
+pub fn Deferred.get<T, E>(take self) -> T fails E {
+  match take self {
+    :done(value) => value
+    :failed(e) => fail e
+  }
+}
