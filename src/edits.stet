@@ -45,8 +45,8 @@ pub fn copy_scenario(edit tree: Tree, source: Name, name: Name) {
 
   // It's behind just when it would carry into base an item that one of its layers is behind on.
   claim if succeeds {
-    tree.lags(name) == any item: Item {
-      (old tree).rests_on_lag(source, item)
+    tree.counts_as_behind(name) == any item: Item {
+      (old tree).has_layer_behind_on(source, item)
         and (old tree).resolved(source, item) != (old tree).resolved(base, item)
     }
   }
@@ -54,7 +54,8 @@ pub fn copy_scenario(edit tree: Tree, source: Name, name: Name) {
   tree.check_has(source)
   if tree.has(name) { fail Refusal.name_taken(name) }
   prove every item: Item {
-    tree.rests_on_lag(source, item) or is_chosen(tree, source, item, tree.resolved(source, item))
+    tree.has_layer_behind_on(source, item)
+      or is_chosen(tree, source, item, tree.resolved(source, item))
   } by {
     chosen_unless_behind(tree, source, item)
   }
@@ -70,7 +71,7 @@ spec fn copied_entry(tree: Tree, source: Name, item: Item) -> Entry? {
 }
 
 spec fn kind_in_copy(tree: Tree, source: Name, item: Item) -> Kind {
-  if not tree.rests_on_lag(source, item) { return :own }
+  if not tree.has_layer_behind_on(source, item) { return :own }
   if tree.deciding_entry(source, item)?.kind == Kind.held { :held } else { :contested }
 }
 
@@ -91,7 +92,8 @@ spec fn is_chosen(tree: Tree, name: Name, item: Item, figures: Figures) -> Bool 
 
 proof fn chosen_unless_behind(tree: Tree, name: Name, item: Item) {
   require tree.layers.has(name)
-  claim tree.rests_on_lag(name, item) or is_chosen(tree, name, item, tree.resolved(name, item))
+  claim tree.has_layer_behind_on(name, item)
+    or is_chosen(tree, name, item, tree.resolved(name, item))
   decreases tree.rank(name)
 
   if tree.layers[name].parent is some(parent) { chosen_unless_behind(tree, parent, item) }
@@ -144,14 +146,15 @@ fn copied_kind(tree: Tree, source: Name, item: Item) -> Kind {
 
   var nearest: Kind? = none, next: read Name? = source
   while next is some(name) {
-    invariant tree.rests_on_lag(source, item) == (next is some(at) and tree.rests_on_lag(at, item))
+    invariant tree.has_layer_behind_on(source, item)
+      == (next is some(at) and tree.has_layer_behind_on(at, item))
     invariant tree.deciding_entry(source, item)?.kind
       == (nearest else if next is some(at) { tree.deciding_entry(at, item)?.kind } else { none })
 
     layer = tree.layers[name]
     if layer.entries.get(item) is some(entry) {
       if nearest is none { nearest = entry.kind }
-      if entry.kind is not :own and entry.figures != tree.find(layer.parent, item) {
+      if tree.is_entry_behind(layer, item, entry) {
         return if nearest == Kind.held { :held } else { :contested }
       }
     }
@@ -203,7 +206,7 @@ fn check_may_keep_weight(tree: Tree, name: Name, item: Item) {
 
   layer = tree.layers[name]
   entry = layer.entries.get(item) else return
-  if entry.kind is :own { return }
+  if entry.kind is not :held | :contested { return }
   :carried(here) = entry.figures else return
   :carried(inherited) = tree.find(layer.parent, item) else return
   if here.unit_kg != inherited.unit_kg {
@@ -220,7 +223,7 @@ fn check_may_keep_weight(tree: Tree, name: Name, item: Item) {
 // Whether the scenario's entry is held or contested, and its parent ships the item at another
 // weight.
 spec fn is_weight_in_doubt(tree: Tree, name: Name, item: Item) -> Bool {
-  tree.is_unsettled(name, item)
+  tree.is_held_or_contested(name, item)
     and tree.resolved(name, item) is :carried(here)
     and tree.beneath(tree.layers.get(name)?.parent, item) is :carried(inherited)
     and here.unit_kg != inherited.unit_kg

@@ -64,7 +64,8 @@ pub fn Job.check(self, tree: Tree) {
 pub fn Job.check_new(self, tree: Tree, may_overwrite: Bool) {
   // It's refused just when it isn't possible, or would adopt a scenario that's behind.
   claim succeeds
-    == (@is_possible(tree) and not (self is :adopt(name) and tree.lags(name) and not may_overwrite))
+    == (@is_possible(tree)
+      and not (self is :adopt(name) and tree.counts_as_behind(name) and not may_overwrite))
 
   // So the receiver has nothing to take from the adopted scenario but a planner's own entries.
   claim if succeeds and self is :adopt(chosen) and not may_overwrite {
@@ -103,7 +104,8 @@ spec fn Job.has_honest_own_entries(self, tree: Tree, was: Tree) -> Bool {
     every item: Item {
       if tree.is_own(name, item) and tree.entry(name, item) != was.entry(name, item) {
         match self {
-          :adopt(chosen) => tree.entry(name, item) == was.entry(chosen, item) or was.lags(chosen)
+          :adopt(chosen) =>
+            tree.entry(name, item) == was.entry(chosen, item) or was.counts_as_behind(chosen)
           :update(updated, keep) => updated == name and keep == Keep.own
           :delete(doomed) => tree.entry(name, item) == was.entry(doomed, item)
         }
@@ -128,7 +130,7 @@ pub fn Job.run<E>(self, edit tree: Tree, save: fn(Tree, Step) fails E) {
           match self {
             :adopt(chosen) => (old tree).layers.get(chosen)?.parent == name
               and (old tree).resolved(chosen, item) is :carried(_)
-            :update(updated, _) => updated == name and (old tree).is_unsettled(name, item)
+            :update(updated, _) => updated == name and (old tree).is_held_or_contested(name, item)
             :delete(_) => false
           }
         }
@@ -149,7 +151,8 @@ pub fn Job.run<E>(self, edit tree: Tree, save: fn(Tree, Step) fails E) {
     @allows(old tree, tree) and match self {
       :adopt(chosen) => (old tree).layers.get(chosen)?.parent is some(receiver)
         and tree.matches(receiver, old tree, chosen)
-      :update(name, keep) => has_updated_figures(tree, old tree, name, keep) and not tree.lags(name)
+      :update(name, keep) =>
+        has_updated_figures(tree, old tree, name, keep) and not tree.counts_as_behind(name)
       :delete(doomed) => not tree.has(doomed)
     }
   }
@@ -219,10 +222,10 @@ fn adopt<E>(edit tree: Tree, chosen: Name, save: fn(Tree, Step) fails E) {
   folded = pruned(tree, merged(tree.layers[receiver], adopted_entries(tree, chosen)))
   prove every item: Item { tree.through(folded, item) == tree.resolved(chosen, item) }
   prove every item, entry in folded.entries {
-    entry.kind is not :own
+    entry.kind is :held | :contested
       or entry == tree.entry(receiver, item)
       or entry == tree.entry(chosen, item)
-      or tree.lags(chosen)
+      or tree.counts_as_behind(chosen)
   }
 
   change_figures(edit tree, Step { action: :fold, name: receiver }, folded, save)
@@ -552,7 +555,7 @@ spec fn has_adoption_marks(tree: Tree, was: Tree, chosen: Name) -> Bool {
       if tree.entry(receiver, item) is some(entry) {
         if was.resolved(chosen, item) == was.resolved(receiver, item) {
           entry == was.entry(receiver, item)
-        } else if was.is_unsettled(receiver, item) {
+        } else if was.is_held_or_contested(receiver, item) {
           entry.kind is :contested
         } else {
           entry.kind is :own
@@ -588,7 +591,7 @@ spec fn has_update_marks(tree: Tree, was: Tree, name: Name) -> Bool {
 }
 
 // Whether each entry is as it was, or is handed to a child just as `doomed` had it, but for a
-// child's own entry for an item that was unsettled in `doomed`, which is contested.
+// child's own entry for an item that was held or contested in `doomed`, which is contested.
 spec fn has_deletion_marks(tree: Tree, was: Tree, doomed: Name) -> Bool {
   every name: Name {
     every item: Item {
@@ -747,8 +750,9 @@ fn merged(lower: Layer, upper: Layer) -> Layer {
 
   var layer = copy lower
   for item, entry in upper.entries {
-    is_contested =
-      entry.kind is :own and lower.entries.get(item) is some(under) and under.kind is not :own
+    is_contested = entry.kind is :own
+      and lower.entries.get(item) is some(under)
+      and under.kind is :held | :contested
     layer.entries[item] = if is_contested { Entry.contested(entry.figures) } else { entry }
   }
 
@@ -763,6 +767,6 @@ fn pruned(tree: Tree, layer: Layer) -> Layer {
   claim tree.repeats_nothing(result)
   claim every item, entry in result.entries { layer.entries.get(item) == entry }
 
-  entries = layer.entries.filter((item, entry) => entry.figures != tree.find(layer.parent, item))
+  entries = layer.entries.filter((item, entry) => tree.differs_from_inherited(layer, item, entry))
   Layer { parent: layer.parent, entries }
 }

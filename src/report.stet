@@ -45,7 +45,7 @@ pub fn differences(tree: Tree, name: Name) -> Text {
   for item in layer.entries.keys().sorted() {
     (inherited, entry) = (tree.find(layer.parent, item), layer.entries[item])
     var row: List<Text> = [item, figures(inherited.line()), figures(entry.figures.line())]
-    if entry.kind is not :own { row.push(entry.kind.name) }
+    if entry.kind is :held | :contested { row.push(entry.kind.name) }
     rows.push(row)
   }
 

@@ -143,24 +143,24 @@ pub spec fn Tree.is_own(self, name: Name, item: Item) -> Bool {
   @entry(name, item) is some(entry) and entry.kind is :own
 }
 
-pub spec fn Tree.is_unsettled(self, name: Name, item: Item) -> Bool {
+pub spec fn Tree.is_held_or_contested(self, name: Name, item: Item) -> Bool {
   @entry(name, item) is some(entry) and entry.kind is :held | :contested
 }
 
 // Whether the scenario has a held or contested entry that differs from what it inherits.
-pub spec fn Tree.lags(self, name: Name) -> Bool {
+pub spec fn Tree.counts_as_behind(self, name: Name) -> Bool {
   @layers.get(name) is some(layer) and any item, entry in layer.entries {
     entry.kind is :held | :contested and entry.figures != @beneath(layer.parent, item)
   }
 }
 
 // Whether the scenario, or one beneath it, is behind on this item.
-pub spec fn Tree.rests_on_lag(self, name: Name, item: Item) -> Bool {
+pub spec fn Tree.has_layer_behind_on(self, name: Name, item: Item) -> Bool {
   decreases @rank(name)
 
   layer = @layers.get(name) else return false
-  (@is_unsettled(name, item) and @resolved(name, item) != @beneath(layer.parent, item))
-    or (layer.parent is some(parent) and @rests_on_lag(parent, item))
+  (@is_held_or_contested(name, item) and @resolved(name, item) != @beneath(layer.parent, item))
+    or (layer.parent is some(parent) and @has_layer_behind_on(parent, item))
 }
 
 // The entry that gives a scenario its figures for an item, in its own layer or one beneath it.
@@ -310,14 +310,27 @@ pub fn Tree.cargo(self, name: Name) -> Cargo {
   cargo
 }
 
+// Whether this entry of `layer` says anything but what the layer would inherit without it.
+pub fn Tree.differs_from_inherited(self, layer: Layer, item: Item, entry: Entry) -> Bool {
+  require if layer.parent is some(parent) { @has(parent) }
+  claim result == (entry.figures != @beneath(layer.parent, item))
+
+  entry.figures != @find(layer.parent, item)
+}
+
+// Whether this entry of `layer` leaves it behind.
+pub fn Tree.is_entry_behind(self, layer: Layer, item: Item, entry: Entry) -> Bool {
+  require if layer.parent is some(parent) { @has(parent) }
+
+  entry.kind is :held | :contested and @differs_from_inherited(layer, item, entry)
+}
+
 pub fn Tree.is_behind(self, name: Name) -> Bool {
   require @has(name)
-  claim result == @lags(name)
+  claim result == @counts_as_behind(name)
 
   layer = @layers[name]
-  layer.entries.any((item, entry) => {
-    entry.kind is not :own and entry.figures != @find(layer.parent, item)
-  })
+  layer.entries.any((item, entry) => @is_entry_behind(layer, item, entry))
 }
 
 // The items for which a scenario has an entry of this kind that differs from what it inherits.
@@ -332,7 +345,7 @@ pub fn Tree.differing(self, name: Name, kind: Kind) -> List<Item> {
 
   layer = @layers[name]
   layer.entries
-    .filter((item, entry) => entry.kind == kind and entry.figures != @find(layer.parent, item))
+    .filter((item, entry) => entry.kind == kind and @differs_from_inherited(layer, item, entry))
     .keys()
 }
 
