@@ -4,6 +4,7 @@ import file_changes
 import io
 import system
 import ./cargo { Item, Kilograms, Quantity }
+import ./copying
 import ./edits
 import ./fold { Job, Keep }
 import ./report
@@ -80,7 +81,7 @@ fn run(folder: Path, command: Command) {
     command is :branch(asked, options) and name == asked and parent == options.from
   }
 
-  claim before edits.copy_scenario(_, source, name) { command == :copy(source, name) }
+  claim before copying.copy_scenario(_, source, name) { command == :copy(source, name) }
   claim before edits.set(_, name, item, quantity, unit_kg) {
     command is :load(_, _) or command == :set(name, item, quantity, Weight { kg: unit_kg })
   }
@@ -111,7 +112,7 @@ fn run(folder: Path, command: Command) {
       edits.branch(edit tree, name, options.from)
     })
     :copy(source, name) => store.change_layer(plans, name, (edit tree) => {
-      edits.copy_scenario(edit tree, source, name)
+      copying.copy_scenario(edit tree, source, name)
     })
     :set(name, item, quantity, weight) => store.change_layer(plans, name, (edit tree) => {
       edits.set(edit tree, name, item, quantity, weight.kg)
