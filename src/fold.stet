@@ -287,14 +287,14 @@ fn change_figures<E>(edit tree: Tree, step: Step, take layer: Layer, save: fn(Tr
 
   claim if succeeds { has_shield_marks(tree, old tree, step.name) }
 
-  changed = changes(tree, step.name, layer)
-  shield_children(edit tree, step.name, changed, save)
+  changes = find_changes(tree, step.name, layer)
+  shield_children(edit tree, step.name, changes, save)
   prove every item: Item { tree.through(layer, item) == (old tree).through(layer, item) }
   prove every item: Item {
-    tree.through(layer, item) == tree.resolved(step.name, item) or changed.has(item)
+    tree.through(layer, item) == tree.resolved(step.name, item) or changes.has(item)
   }
 
-  prove every item, _ in changed { tree.is_covered(step.name, item) }
+  prove every item, _ in changes { tree.is_covered(step.name, item) }
   prove tree.repeats_nothing(layer)
 
   // This is the only step that changes any figures, and it's a single write.
@@ -498,9 +498,9 @@ spec fn is_last_stage(tree: Tree, start: Tree) -> Bool {
     or (last hand_over(stage, _, _) returned _ and identical(tree, stage))
 }
 
-spec fn follows_last_stage(tree: Tree, changed: Name, start: Tree) -> Bool {
-  (hand_over never called and tree.differs_only_in(start, changed))
-    or (last hand_over(stage, _, _) returned _ and tree.differs_only_in(stage, changed))
+spec fn follows_last_stage(tree: Tree, rewritten: Name, start: Tree) -> Bool {
+  (hand_over never called and tree.differs_only_in(start, rewritten))
+    or (last hand_over(stage, _, _) returned _ and tree.differs_only_in(stage, rewritten))
 }
 
 // Whether no scenario that lay directly on `parent` in `was` has a redundant entry in `tree`.
@@ -511,16 +511,16 @@ spec fn has_pruned_children(tree: Tree, was: Tree, parent: Name) -> Bool {
 }
 
 // Rewriting or erasing one layer makes no entry redundant in another, if the figures stay the same.
-proof fn stays_pruned(was: Tree, now: Tree, changed: Name, name: Name) {
-  require now.differs_only_in(was, changed) and name != changed and was.is_pruned(name)
-  require now.keeps_all(was) or (now.keeps_others(was, changed) and not now.layers.has(changed))
+proof fn stays_pruned(was: Tree, now: Tree, rewritten: Name, name: Name) {
+  require now.differs_only_in(was, rewritten) and name != rewritten and was.is_pruned(name)
+  require now.keeps_all(was) or (now.keeps_others(was, rewritten) and not now.layers.has(rewritten))
   claim now.is_pruned(name)
 }
 
-// What a scenario's entry for an item becomes when its parent is about to get the figures in
-// `change`, if there are any.
-spec fn shielded_entry(was: Tree, child: Name, item: Item, change: Figures?) -> Entry? {
-  figures = change else return was.entry(child, item)
+// What a scenario's entry for an item becomes when its parent is about to get `new_figures`, if
+// there are any.
+spec fn shielded_entry(was: Tree, child: Name, item: Item, new_figures: Figures?) -> Entry? {
+  figures = new_figures else return was.entry(child, item)
   entry = was.entry(child, item) else return Entry.held(was.resolved(child, item))
   if entry.kind is :own and entry.figures != figures {
     Entry.contested(entry.figures)
@@ -529,14 +529,14 @@ spec fn shielded_entry(was: Tree, child: Name, item: Item, change: Figures?) -> 
   }
 }
 
-// Whether each entry outside `changed` is as it was, but for its children's shields against the
+// Whether each entry outside `parent` is as it was, but for its children's shields against the
 // figures that it has now.
-spec fn has_shield_marks(tree: Tree, was: Tree, changed: Name) -> Bool {
+spec fn has_shield_marks(tree: Tree, was: Tree, parent: Name) -> Bool {
   every name: Name {
     every item: Item {
-      if name != changed and tree.entry(name, item) is some(entry) {
-        figures = tree.resolved(changed, item)
-        if was.layers.get(name)?.parent == changed and figures != was.resolved(changed, item) {
+      if name != parent and tree.entry(name, item) is some(entry) {
+        figures = tree.resolved(parent, item)
+        if was.layers.get(name)?.parent == parent and figures != was.resolved(parent, item) {
           entry == shielded_entry(was, name, item, figures)
         } else {
           entry == was.entry(name, item)
@@ -634,37 +634,37 @@ spec fn has_same_parents(tree: Tree, was: Tree) -> Bool {
 // The new figures of each item that's about to change in a scenario.
 type Changes = Map<Item, Figures>
 
-spec fn change(from: Figures, to: Figures) -> Figures? {
+spec fn if_different(from: Figures, to: Figures) -> Figures? {
   if from == to { none } else { to }
 }
 
 // Returns what would change in a scenario, if this were its layer.
-fn changes(tree: Tree, name: Name, layer: Layer) -> Changes {
+fn find_changes(tree: Tree, name: Name, layer: Layer) -> Changes {
   require tree.layers.get(name) is some(had) and had.parent == layer.parent
   claim every item: Item {
-    result.get(item) == change(tree.resolved(name, item), tree.through(layer, item))
+    result.get(item) == if_different(tree.resolved(name, item), tree.through(layer, item))
   }
 
-  var changed = Map<Item, Figures>()
+  var changes = Map<Item, Figures>()
   for item, entry in layer.entries {
     invariant every other: Item {
-      changed.get(other)
+      changes.get(other)
         == if layer.entries.has(other) and not _rest.has(other) {
-          change(tree.resolved(name, other), tree.through(layer, other))
+          if_different(tree.resolved(name, other), tree.through(layer, other))
         } else {
           none
         }
     }
 
-    if entry.figures != tree.find(name, item) { changed[item] = entry.figures }
+    if entry.figures != tree.find(name, item) { changes[item] = entry.figures }
   }
 
   current = tree.layers[name]
   for item, entry in current.entries {
     invariant every other: Item {
-      changed.get(other)
+      changes.get(other)
         == if layer.entries.has(other) or not _rest.has(other) {
-          change(tree.resolved(name, other), tree.through(layer, other))
+          if_different(tree.resolved(name, other), tree.through(layer, other))
         } else {
           none
         }
@@ -672,10 +672,10 @@ fn changes(tree: Tree, name: Name, layer: Layer) -> Changes {
 
     if layer.entries.has(item) { continue }
     inherited = tree.find(layer.parent, item)
-    if inherited != entry.figures { changed[item] = inherited }
+    if inherited != entry.figures { changes[item] = inherited }
   }
 
-  changed
+  changes
 }
 
 // Returns `child`'s layer, with a held entry for each item that it inherits and is about to change.
