@@ -2,6 +2,8 @@
 //
 // A job may be cut off after any step. So the steps are ordered to leave every scenario's figures
 // right at each one, and running the job again from there ends as an unbroken run would have.
+part fold/layers, fold/marks
+
 import json { Json }
 import ./cargo { Item }
 import ./tree { Entry, Figures, Kind, Layer, Name, Refusal, Tree }
@@ -94,23 +96,6 @@ pub spec fn Job.allows(self, was: Tree, stage: Tree) -> Bool {
       and (stage.matches(name, was, name) or has_updated_figures(stage, was, name, keep))
     :delete(doomed) => stage.keeps_others(was, doomed)
       and (not stage.layers.has(doomed) or stage.matches(doomed, was, doomed))
-  }
-}
-
-// Whether each own entry in `tree` was already one in `was`, in that layer or the one that this job
-// folded into it. The only other ways are to keep my own, or to adopt a scenario that's behind.
-spec fn Job.has_honest_own_entries(self, tree: Tree, was: Tree) -> Bool {
-  every name: Name {
-    every item: Item {
-      if tree.is_own(name, item) and tree.entry(name, item) != was.entry(name, item) {
-        match self {
-          :adopt(chosen) =>
-            tree.entry(name, item) == was.entry(chosen, item) or was.counts_as_behind(chosen)
-          :update(updated, keep) => updated == name and keep == Keep.own
-          :delete(doomed) => tree.entry(name, item) == was.entry(doomed, item)
-        }
-      }
-    }
   }
 }
 
@@ -517,53 +502,6 @@ proof fn stays_pruned(was: Tree, now: Tree, rewritten: Name, name: Name) {
   claim now.is_pruned(name)
 }
 
-// What a scenario's entry for an item becomes when its parent is about to get `new_figures`, if
-// there are any.
-spec fn shielded_entry(was: Tree, child: Name, item: Item, new_figures: Figures?) -> Entry? {
-  figures = new_figures else return was.entry(child, item)
-  entry = was.entry(child, item) else return Entry.held(was.resolved(child, item))
-  if entry.kind is :own and entry.figures != figures {
-    Entry.contested(entry.figures)
-  } else {
-    entry
-  }
-}
-
-// Whether each entry outside `parent` is as it was, but for its children's shields against the
-// figures that it has now.
-spec fn has_shield_marks(tree: Tree, was: Tree, parent: Name) -> Bool {
-  every name: Name {
-    every item: Item {
-      if name != parent and tree.entry(name, item) is some(entry) {
-        figures = tree.resolved(parent, item)
-        if was.layers.get(name)?.parent == parent and figures != was.resolved(parent, item) {
-          entry == shielded_entry(was, name, item, figures)
-        } else {
-          entry == was.entry(name, item)
-        }
-      }
-    }
-  }
-}
-
-// Whether each of the receiver's entries is as it was, unless adopting `chosen` changes that item,
-// and the other scenarios' entries have only been shielded.
-spec fn has_adoption_marks(tree: Tree, was: Tree, chosen: Name) -> Bool {
-  was.layers.get(chosen)?.parent is some(receiver)
-    and has_shield_marks(tree, was, receiver)
-    and every item: Item {
-      if tree.entry(receiver, item) is some(entry) {
-        if was.resolved(chosen, item) == was.resolved(receiver, item) {
-          entry == was.entry(receiver, item)
-        } else if was.is_held_or_contested(receiver, item) {
-          entry.kind is :contested
-        } else {
-          entry.kind is :own
-        }
-      }
-    }
-}
-
 // An update leaves an item with the figures that a planner chose, unless they're contested and it
 // was to keep the parent's. Every other item has the parent's.
 spec fn updated_figures(was: Tree, name: Name, item: Item, keep: Keep?) -> Figures {
@@ -580,42 +518,6 @@ spec fn has_updated_figures(tree: Tree, was: Tree, name: Name, keep: Keep?) -> B
   }
 }
 
-// Whether `name` has only own entries, each of which a planner had chosen, and the other scenarios'
-// entries have only been shielded.
-spec fn has_update_marks(tree: Tree, was: Tree, name: Name) -> Bool {
-  has_shield_marks(tree, was, name) and every item: Item {
-    if tree.entry(name, item) is some(entry) {
-      entry.kind is :own and was.entry(name, item)?.kind is some(:own | :contested)
-    }
-  }
-}
-
-// Whether each entry is as it was, or is handed to a child just as `doomed` had it, but for a
-// child's own entry for an item that was held or contested in `doomed`, which is contested.
-spec fn has_deletion_marks(tree: Tree, was: Tree, doomed: Name) -> Bool {
-  every name: Name {
-    every item: Item {
-      if tree.entry(name, item) is some(entry) {
-        if was.layers.get(name)?.parent == doomed and tree.layers.get(name)?.parent != doomed {
-          entry == laid_over(was.entry(doomed, item), was.entry(name, item))
-        } else {
-          entry == was.entry(name, item)
-        }
-      }
-    }
-  }
-}
-
-// The one entry that takes the place of these two.
-spec fn laid_over(lower: Entry?, upper: Entry?) -> Entry? {
-  top = upper else return lower
-  if top.kind is :own and lower is some(under) and under.kind is :held | :contested {
-    Entry.contested(top.figures)
-  } else {
-    top
-  }
-}
-
 spec fn only_drops_entries(tree: Tree, was: Tree) -> Bool {
   every name: Name {
     every item: Item {
@@ -629,144 +531,4 @@ spec fn has_same_parents(tree: Tree, was: Tree) -> Bool {
     tree.layers.has(name) == was.layers.has(name)
       and tree.layers.get(name)?.parent == was.layers.get(name)?.parent
   }
-}
-
-// The new figures of each item that's about to change in a scenario.
-type Changes = Map<Item, Figures>
-
-spec fn if_different(from: Figures, to: Figures) -> Figures? {
-  if from == to { none } else { to }
-}
-
-// Returns what would change in a scenario, if this were its layer.
-fn find_changes(tree: Tree, name: Name, layer: Layer) -> Changes {
-  require tree.layers.get(name) is some(had) and had.parent == layer.parent
-  claim every item: Item {
-    result.get(item) == if_different(tree.resolved(name, item), tree.through(layer, item))
-  }
-
-  var changes = Map<Item, Figures>()
-  for item, entry in layer.entries {
-    invariant every other: Item {
-      changes.get(other)
-        == if layer.entries.has(other) and not _rest.has(other) {
-          if_different(tree.resolved(name, other), tree.through(layer, other))
-        } else {
-          none
-        }
-    }
-
-    if entry.figures != tree.find(name, item) { changes[item] = entry.figures }
-  }
-
-  current = tree.layers[name]
-  for item, entry in current.entries {
-    invariant every other: Item {
-      changes.get(other)
-        == if layer.entries.has(other) or not _rest.has(other) {
-          if_different(tree.resolved(name, other), tree.through(layer, other))
-        } else {
-          none
-        }
-    }
-
-    if layer.entries.has(item) { continue }
-    inherited = tree.find(layer.parent, item)
-    if inherited != entry.figures { changes[item] = inherited }
-  }
-
-  changes
-}
-
-// Returns `child`'s layer, with a held entry for each item that it inherits and is about to change.
-// For an item that's being added, that entry is a removal. An own entry that differs from the new
-// figures is contested.
-fn shielded(tree: Tree, child: Name, changes: Changes) -> Layer {
-  require tree.has(child)
-  claim result.parent == tree.layers[child].parent
-  claim every item: Item { tree.through(result, item) == tree.resolved(child, item) }
-  claim every item: Item {
-    result.entries.get(item) == shielded_entry(tree, child, item, changes.get(item))
-  }
-
-  var layer = copy tree.layers[child]
-  for item, figures in changes {
-    if edit layer.entries.get(item) is some(entry) {
-      if entry.kind is :own and entry.figures != figures { entry.kind = :contested }
-    } else {
-      layer.entries[item] = Entry.held(tree.find(layer.parent, item))
-    }
-  }
-
-  layer
-}
-
-// Returns the entries that adopting `chosen` changes in its parent, each as a planner's own. One
-// that only repeats the parent is left out, so that the entry there keeps its kind.
-fn adopted_entries(tree: Tree, chosen: Name) -> Layer {
-  require tree.has(chosen)
-  claim every item: Item {
-    result.entries.get(item)
-      == if tree.resolved(chosen, item) == tree.beneath(tree.layers[chosen].parent, item) {
-        none
-      } else {
-        some(Entry.own(tree.resolved(chosen, item)))
-      }
-  }
-
-  var layer = pruned(tree, tree.layers[chosen])
-  for _, edit entry in layer.entries { entry.kind = :own }
-  layer
-}
-
-// Returns the entries that an update keeps, each as a planner's own.
-fn kept_entries(layer: Layer, keep: Keep?) -> Layer {
-  claim result.parent == layer.parent
-  claim every item: Item {
-    result.entries.get(item) == match layer.entries.get(item) {
-      some(entry) if entry.kind is :own => some(entry)
-      some(entry) if entry.kind is :contested and keep == Keep.own => some(Entry.own(entry.figures))
-      else => none
-    }
-  }
-
-  entries = layer.entries.filter((_, entry) => {
-    entry.kind is :own or (entry.kind is :contested and keep == Keep.own)
-  })
-
-  var kept = Layer { parent: layer.parent, entries }
-  for _, edit entry in kept.entries { entry.kind = :own }
-  kept
-}
-
-// Returns one layer that says what the two say together. Removals are kept like any other entry,
-// since a layer further down may still carry the item. An own entry that takes the place of a held
-// or contested one is contested, since it was chosen without the change that that one hides.
-fn merged(lower: Layer, upper: Layer) -> Layer {
-  claim result.parent == lower.parent
-  claim every item: Item {
-    result.entries.get(item) == laid_over(lower.entries.get(item), upper.entries.get(item))
-  }
-
-  var layer = copy lower
-  for item, entry in upper.entries {
-    is_contested = entry.kind is :own
-      and lower.entries.get(item) is some(under)
-      and under.kind is :held | :contested
-    layer.entries[item] = if is_contested { Entry.contested(entry.figures) } else { entry }
-  }
-
-  layer
-}
-
-// Returns the layer without the entries that it would inherit anyway.
-fn pruned(tree: Tree, layer: Layer) -> Layer {
-  require if layer.parent is some(parent) { tree.has(parent) }
-  claim result.parent == layer.parent
-  claim every item: Item { tree.through(result, item) == tree.through(layer, item) }
-  claim tree.repeats_nothing(result)
-  claim every item, entry in result.entries { layer.entries.get(item) == entry }
-
-  entries = layer.entries.filter((item, entry) => tree.differs_from_inherited(layer, item, entry))
-  Layer { parent: layer.parent, entries }
 }
