@@ -11,11 +11,10 @@ import pathlib
 import shutil
 import signal
 import subprocess
-import sys
 
-PROGRAM = os.environ["PROGRAM"]
+from support import arguments, fresh_copy, make_store, output, skip
+
 SETUP = """\
-init
 set base diesel 900 --kg 180
 set base lime 40 --kg 1000
 set base salt 5 --kg 25
@@ -42,10 +41,6 @@ reset side lime
 """
 
 
-def run(store, command):
-    return subprocess.check_output([PROGRAM, "--store", store, *command.split()], text=True)
-
-
 def layers(store):
     files = pathlib.Path(store, "scenarios").glob("*.json")
     return {file.stem: json.loads(file.read_text()) for file in files}
@@ -70,36 +65,29 @@ def without(mapping, gone):
     return {key: value for key, value in mapping.items() if key != gone}
 
 
-def fresh_copy(name, source="start"):
-    shutil.rmtree(name, ignore_errors=True)
-    return shutil.copytree(source, name)
-
-
 def observe(store):
     """Returns what readers see, and what each kind of later change prints and leaves."""
-    seen = [run(store, "list"), run(store, "adopt side --overwrite --dry-run")]
+    seen = [output("list", store), output("adopt side --overwrite --dry-run", store)]
     for command in ["set base diesel 1", "adopt side --overwrite", "delete plain"]:
-        later = fresh_copy("later", store)
-        seen += [run(later, command), layers(later)]
+        later = fresh_copy(store, "later")
+        seen += [output(command, later), layers(later)]
         assert not os.path.exists(f"{later}/pending.json")
         assert all(name.endswith(".json") for name in os.listdir(f"{later}/scenarios"))
     return seen
 
 
 def kill_everywhere(command, expected_after):
-    done = fresh_copy("done")
-    run(done, command)
+    done = fresh_copy("start", "done")
+    output(command, done)
     assert figures(done) == expected_after
-    outcomes = [observe(fresh_copy("untouched")), observe(done)]
+    outcomes = [observe(fresh_copy("start", "untouched")), observe(done)]
 
     seen = collections.Counter()
     for calls in ["pwrite64", "fsync", "?renameat,?renameat2", "unlinkat"]:
         for count in range(1, 1000):
-            store = fresh_copy("killed")
+            store = fresh_copy("start", "killed")
             strace = ["strace", "-f", "-o", "/dev/null", "-e", f"inject={calls}:signal=KILL:when={count}"]
-            ran = subprocess.run(
-                [*strace, PROGRAM, "--store", store, *command.split()], stdout=subprocess.DEVNULL
-            )
+            ran = subprocess.run([*strace, *arguments(command, store)], stdout=subprocess.DEVNULL)
             if ran.returncode == 0:
                 break
             where = f"{command}, killed at {calls} {count}"
@@ -113,11 +101,9 @@ def kill_everywhere(command, expected_after):
 
 
 if not shutil.which("strace") or subprocess.run(["strace", "-o", "/dev/null", "true"]).returncode:
-    pathlib.Path(os.environ["SKIP_FILE"]).write_text("this needs strace, and leave to use it")
-    sys.exit(0)
+    skip("this needs strace, and leave to use it")
 
-for line in SETUP.splitlines():
-    run("start", line)
+make_store("start", SETUP)
 before = figures("start")
 assert "held" in layers("start")["mid"]["entries"]["salt"]
 assert "contested" in layers("start")["mid"]["entries"]["lime"]

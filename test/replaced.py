@@ -8,26 +8,18 @@ import subprocess
 import tempfile
 import time
 
-PROGRAM = os.environ["PROGRAM"]
+from support import arguments, files, make_store, output
+
 TOP = os.getcwd()
-SETUP = """\
-y26 init
-y26 set base lime 40 --kg 1000
-y26 branch lean
-y26 set lean lime 30
-y27 init
-y27 set base tyres 8 --kg 2400
-y27 branch lean
+THIS_YEAR = """\
+set base lime 40 --kg 1000
+branch lean
+set lean lime 30
 """
-
-
-def run(line):
-    return subprocess.check_output([PROGRAM, "--store", *line.split()], text=True)
-
-
-def files(store):
-    paths = (path for path in pathlib.Path(store).rglob("*") if path.is_file())
-    return {str(path.relative_to(store)): path.read_text() for path in paths}
+NEXT_YEAR = """\
+set base tyres 8 --kg 2400
+branch lean
+"""
 
 
 def wait_until_blocked(process):
@@ -41,14 +33,14 @@ def wait_until_blocked(process):
 
 for is_linked, locked in itertools.product([True, False], ["plans", "plans/scenarios"]):
     os.chdir(tempfile.mkdtemp(dir=TOP))
-    for line in SETUP.splitlines():
-        run(line)
-    lean, next_year = run("y26 show lean"), files("y27")
+    make_store("y26", THIS_YEAR)
+    make_store("y27", NEXT_YEAR)
+    lean, next_year = output("show lean", "y26"), files("y27")
     (os.symlink if is_linked else os.rename)("y26", "plans")
 
     lock = os.open(locked, os.O_RDONLY)
     fcntl.flock(lock, fcntl.LOCK_EX)
-    adoption = subprocess.Popen([PROGRAM, "adopt", "lean"], stdout=subprocess.DEVNULL)
+    adoption = subprocess.Popen(arguments("adopt lean"), stdout=subprocess.DEVNULL)
     wait_until_blocked(adoption)
     if is_linked:
         os.symlink("y27", "next")
@@ -61,4 +53,4 @@ for is_linked, locked in itertools.product([True, False], ["plans", "plans/scena
     case = (is_linked, locked)
     assert adoption.wait(60) == 0, case
     assert files("plans") == next_year, case
-    assert run("y26 show base") == lean, case
+    assert output("show base", "y26") == lean, case
