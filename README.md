@@ -218,10 +218,10 @@ About the store, where the proofs stop at the calls that read and write files:
 - That an adoption or an update changes no scenario's parent, and that a deletion moves its children
   just one layer down.
 - That write protection never stops a recorded job, that its files keep their modes, and that a
-  command which can't finish one says so. test/sticky.py tries that on a colleague's files.
+  command which can't finish one says so. test/sharing.py tries that on a colleague's files.
 - That a new job which may not write one of its files is refused whole, and that on a disk that
   ignores case, a new scenario never takes another's file. Both are tried on a simulated disk.
-  test/sticky.py tries sticky folders on the real one. It needs root, and skips itself otherwise.
+  test/sharing.py tries sticky folders on the real one. It needs root, and skips itself otherwise.
 - That a command reads and changes just one store, if that's replaced at any of its file operations.
   test/replaced.py tries a command that's waiting, on the real disk.
 - That commands which run at once act as if they took turns, and that readers can't keep a writer

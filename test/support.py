@@ -27,10 +27,10 @@ def output(command, store=None, **options):
     return printed
 
 
-def make_store(store, commands):
+def make_store(store, commands, **options):
     """Makes a store by `init`, and then a command for each line."""
     for command in ["init", *commands.splitlines()]:
-        printed = output(command, store)
+        printed = output(command, store, **options)
         assert printed == "" or command.startswith("adopt"), (command, printed)
     return store
 
