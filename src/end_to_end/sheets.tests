@@ -214,3 +214,32 @@ test "a sheet that can't be read is reported before a missing store, and a bad r
     }
   })
 }
+
+test "a bad cell's message names its column, and the leftmost one wins" with scenarios {
+  with_plans(() => {
+    bad_item = "item: can't be empty, begin or end with a space, or have control characters"
+    bad_weight = "unit_kg: must be a number with at most 3 decimal places"
+    for (sheet, message) in [
+      ("item,quantity,unit_kg\n,many,heavy", bad_item),
+      ("quantity,unit_kg,item\nmany,heavy,", bad_weight),
+      ("item,quantity,unit_kg\nsalt,1,0.0001", bad_weight),
+      ("item,quantity,unit_kg\nsalt,1,1.5E+3", bad_weight),
+      (
+        "item,quantity,unit_kg\nsalt,1,1,\"",
+        "a row has a different number of cells than the header",
+      ),
+    ] {
+      write_file("bad.csv", sheet)
+      expect_error("load late bad.csv", 1, "{message}, on line 2")
+    }
+  })
+}
+
+test "a column's name may end in a line break, and a weight have a negative exponent"
+    with scenarios {
+  with_plans(() => {
+    write_file("late.csv", "\"item\n\",quantity,unit_kg\n\tsalt\t,5,25e-2\n")
+    expect output("load late late.csv") == ""
+    expect single_spaced(output("diff late")).contains("\nsalt none 5 x 0.250 kg\n")
+  })
+}
