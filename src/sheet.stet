@@ -4,72 +4,146 @@ import ./cargo { Item, Kilograms, Quantity }
 import ./edits
 import ./tree { Name, Tree }
 
-// `quantity` is a whole number, or the word "removed".
-data Row is csv.Csv { item: Item, quantity: Text, unit_kg: Kilograms? }
-
-const columns: List<Text> = ["item", "quantity", "unit_kg"]
-
-// The message names the line.
+// The message names the line, if the fault is on one.
 pub data BadSheet { message: Text }
+
+type Column = item | quantity | unit_kg
+
+// Where each column that's read is, from left to right.
+type Header = Map<Column, Size>
+
+// `quantity` should be a whole number, or the word "removed".
+data Row { item: Item, quantity: Str, unit_kg: Kilograms? }
+
+type BadRow = bad_item | bad_quantity | bad_weight | negative_weight | listed_twice(Item)
+
+BadRow is Shown {
+  fn text(self) -> Text {
+    match self {
+      :bad_item => "item: can't be empty, begin or end with a space, or have control characters"
+      :bad_quantity => `a quantity is a whole number from 0 up, or "removed"`
+      :bad_weight => "unit_kg: must be a number with at most 3 decimal places"
+      :negative_weight => "unit_kg: can't be negative"
+      :listed_twice(item) => "{item} is listed twice"
+    }
+  }
+}
 
 // If this fails, the rows above the bad one have been applied, so the tree mustn't be saved.
 pub fn apply(edit tree: Tree, name: Name, text: Str) {
   tree.check_has(name)
-  plain = with_plain_header(without_spaces_around_quotes(text)) catch e {
+  apply_rows(edit tree, name, without_spaces_around_quotes(text)) catch csv.ParseError(e) {
     fail BadSheet { message: "{e}" }
   }
+}
 
-  var reader = csv.named_reader(plain, ',') catch e { fail BadSheet { message: "{e}" } }
-  if not columns.all(column => reader.names.has(column)) {
+// The library's `named_reader` won't do, since it refuses any two columns with the same name.
+fn apply_rows(edit tree: Tree, name: Name, text: Str) {
+  var reader = csv.reader(text, ','), seen = Set<Item>()
+  header = read_header(edit reader)
+  width = reader.row.size
+  while next_row(edit reader, width) {
+    {
+      row = parse_row(header, reader.row)
+      if seen.has(row.item) { fail BadRow.listed_twice(row.item) }
+      seen.add(row.item)
+      apply_row(edit tree, name, row)
+    } catch problem {
+      fail BadSheet { message: "{problem}, on line {reader.line}" }
+    }
+  }
+}
+
+fn apply_row(edit tree: Tree, name: Name, row: Row) {
+  if row.quantity == "removed" {
+    edits.exclude(edit tree, name, row.item)
+  } else {
+    quantity = parse_quantity(row.quantity) else fail BadRow.bad_quantity
+    edits.set(edit tree, name, row.item, quantity, row.unit_kg)
+  }
+}
+
+fn read_header(edit reader: csv.Reader) -> Header {
+  var header = Map<Column, Size>()
+  _ = reader.next()  // An empty sheet leaves the row empty.
+  for at, cell in reader.row {
+    column = Column.from_name(cell.trim()) else continue
+    if header.has(column) {
+      fail csv.ParseError { line: reader.line, kind: :duplicate_column }
+    }
+
+    header[column] = at
+  }
+
+  if header.size < Column.all.size {
     fail BadSheet { message: "the sheet needs a header with item, quantity and unit_kg" }
   }
 
-  var seen = Set<Item>()
-  while (reader.next() catch e { fail BadSheet { message: "{e}" } }) {
-    row = reader.decode<Row>(csv.RecordOptions { trim_cells: true }) catch e {
-      fail BadSheet { message: "{e}" }
-    }
+  header
+}
 
-    if seen.has(row.item) { fail at_line(reader.line, "{row.item} is listed twice") }
-    seen.add(row.item)
+// Reads a row of just `width` cells, or returns false at the end of the sheet.
+fn next_row(edit reader: csv.Reader, width: Size) -> Bool {
+  reader.max_cells = width
+  has_row = reader.next() catch e {
+    fail if e.kind is :too_many_cells { csv.ParseError { ..e, kind: :wrong_cell_count } } else { e }
+  }
 
-    if row.quantity == "removed" {
-      edits.exclude(edit tree, name, row.item) catch refusal {
-        fail at_line(reader.line, refusal.text())
-      }
+  if has_row and reader.row.size < width {
+    fail csv.ParseError { line: reader.line, kind: :wrong_cell_count }
+  }
 
-      continue
-    }
+  has_row
+}
 
-    quantity = parse_quantity(row.quantity)
-      else fail at_line(reader.line, "a quantity is a whole number from 0 up, or \"removed\"")
-    edits.set(edit tree, name, row.item, quantity, row.unit_kg) catch refusal {
-      fail at_line(reader.line, refusal.text())
+const blanks = ascii_set(" \t")
+
+fn parse_row(header: Header, cells: [Text]) -> Row {
+  var item: Item? = none, quantity: Str = "", unit_kg: Kilograms? = none
+  for column, at in header {
+    cell = cells[at].trim_chars(blanks)
+    match column {
+      :item => item = Item.of(cell) else fail BadRow.bad_item
+      :quantity => quantity = cell
+      :unit_kg => if not cell.is_empty() { unit_kg = parse_weight(cell) }
     }
   }
-}
 
-// The library would drop tabs there too, so each one is fenced in while it works.
-fn without_spaces_around_quotes(text: Str) -> Text {
-  leniency = csv.Leniency { trim_around_quotes: true }
-  csv.repair(text.replace("\t", "|\t|"), ',', leniency).replace("|\t|", "\t")
-}
-
-// Trims the names of the columns that are read, and blanks the others, since a blank name may be
-// repeated. Every row stays on its line.
-fn with_plain_header(text: Str) -> Text {
-  var header = csv.reader(text, ',')
-  if not header.next() { return "" }
-  names = header.row.map(cell => if columns.has(cell.trim()) { cell.trim() } else { `""` })
-
-  (lines_above, height) = (header.line - 1, 1 + header.row.sum(cell => cell.count("\n")))
-  var rows = text
-  for _ in 0..lines_above + height { rows = rows.cut('\n').1 else "" }
-  "\n".repeat(lines_above) + names.join(",") + "\n".repeat(height) + rows
+  Row { item: item else panic("a header has every column"), quantity, unit_kg }
 }
 
 fn parse_quantity(text: Str) -> Quantity? { Quantity.of(try text.to_int()) }
 
-fn at_line(line: Int, problem: Str) -> BadSheet {
-  BadSheet { message: "{problem}, on line {line}" }
+type SignedKilograms = Decimal(3)
+
+fn parse_weight(text: Str) -> Kilograms {
+  // A spreadsheet that writes a large number as 1.2E+8 has rounded it, but 25E-3 is allowed.
+  if text.find_in(exponent_marks) is some(at) and text.get(at + 1) != '-' { fail BadRow.bad_weight }
+  weight = SignedKilograms.read(text) else fail BadRow.bad_weight
+  if weight < 0 { fail BadRow.negative_weight }
+  Kilograms.units(weight.units)
+}
+
+const exponent_marks = ascii_set("eE")
+
+// Strict CSV has no spaces there. The library's `repair` would drop them, but tabs along with them.
+fn without_spaces_around_quotes(text: Str) -> Text {
+  var pieces = text.split('"').list()
+  last = pieces.size - 1
+
+  // Every other piece is outside the quotes.
+  for at in 0..=last by 2 {
+    var piece = pieces[at]
+    if at > 0 {
+      piece = piece.trim_start_chars(" ")
+
+      // Unless the cell ends here, its spaces stay, or "a" "b" would pass for one cell.
+      ends_cell = [",", "\n", "\r\n"].any(ending => piece.starts_with(ending))
+      if not ends_cell and not (at == last and piece.is_empty()) { continue }
+    }
+
+    pieces[at] = if at < last { piece.trim_end_chars(" ") } else { piece }
+  }
+
+  pieces.join("\"")
 }

@@ -63,6 +63,7 @@ test "a sheet is still refused for a repeated column that's read, or a stray quo
       ("", `"salt" x,2,25`, after),
       ("", `"sa" "lt",2,25`, after),
       ("", "\"salt\"\t,2,25", after),
+      ("", "\"salt\" \r,2,25", after),
       ("", `x "salt",2,25`, inside),
       ("", "\t\"salt\",2,25", inside),
     ] {
