@@ -5,6 +5,7 @@ import io
 import system
 import ./cargo { Item, Kilograms, Quantity }
 import ./copying
+import ./deferred { defer }
 import ./edits
 import ./fold { Job, Keep }
 import ./report
@@ -105,7 +106,12 @@ fn run(folder: Path, command: Command) {
   // All of a command is done in one open store, even if it first has to wait for its sheet.
   claim store.open.calls.size + store.open_or_create.calls.size <= 1
 
-  plans = open_store(folder, command)
+  // The sheet is read once the store is open, and before it's locked, so that a slow pipe holds
+  // nobody else up. If both fail, it's the sheet that's reported.
+  opened = defer(() => open_store(folder, command))
+  sheet_text = if command is :load(_, file) { read_sheet(file) } else { "" }
+  plans = opened.get()
+
   match command {
     :init => store.init(plans)
     :branch(name, options) => store.change_layer(plans, name, (edit tree) => {
@@ -121,11 +127,8 @@ fn run(folder: Path, command: Command) {
       store.change_layer(plans, name, (edit tree) => { edits.remove(edit tree, name, item) })
     :reset(name, item) =>
       store.change_layer(plans, name, (edit tree) => { edits.reset(edit tree, name, item) })
-    :load(name, file) => {
-      // This is read before the store is locked, so that a slow pipe holds nobody else up.
-      text = read_sheet(file)
-      store.change_layer(plans, name, (edit tree) => sheet.apply(edit tree, name, text))
-    }
+    :load(name, _) =>
+      store.change_layer(plans, name, (edit tree) => sheet.apply(edit tree, name, sheet_text))
     :show(name) => {
       tree = store.read(plans)
       tree.check_has(name)
@@ -146,11 +149,7 @@ fn run(folder: Path, command: Command) {
 }
 
 fn open_store(folder: Path, command: Command) -> store.Store {
-  if command is :init { return store.open_or_create(folder) }
-  store.open(folder) catch e {
-    if command is :load(_, file) { _ = read_sheet(file) }  // If both fail, the sheet is reported.
-    fail e
-  }
+  if command is :init { store.open_or_create(folder) } else { store.open(folder) }
 }
 
 // The store is unlocked again before the report is printed, so a pager holds nobody up.
