@@ -128,22 +128,28 @@ const exponent_marks = ascii_set("eE")
 
 // Strict CSV has no spaces there. The library's `repair` would drop them, but tabs along with them.
 fn without_spaces_around_quotes(text: Str) -> Text {
-  var pieces = text.split('"').list()
-  last = pieces.size - 1
-
-  // Every other piece is outside the quotes.
-  for at in 0..=last by 2 {
-    var piece = pieces[at]
-    if at > 0 {
-      piece = piece.trim_start_chars(" ")
-
-      // Unless the cell ends here, its spaces stay, or "a" "b" would pass for one cell.
-      ends_cell = [",", "\n", "\r\n"].any(ending => piece.starts_with(ending))
-      if not ends_cell and not (at == last and piece.is_empty()) { continue }
-    }
-
-    pieces[at] = if at < last { piece.trim_end_chars(" ") } else { piece }
+  var strict = ""
+  last = text.count("\"")
+  for at, piece in text.split('"') {
+    is_quoted = at % 2 == 1
+    strict.add(if is_quoted { piece } else { trim_beside_quotes(piece, at > 0, at < last) })
+    if at < last { strict.push('"') }
   }
 
-  pieces.join("\"")
+  strict
+}
+
+// `piece` is a stretch of text that's outside all quotes.
+fn trim_beside_quotes(piece: Str, follows_quote: Bool, precedes_quote: Bool) -> Str {
+  var rest = piece
+  if follows_quote {
+    rest = piece.trim_start_chars(" ")
+
+    // Unless the cell ends here, its spaces stay, or "a" "b" would pass for one cell.
+    ends_sheet = rest.is_empty() and not precedes_quote
+    ends_cell = ends_sheet or [",", "\n", "\r\n"].any(ending => rest.starts_with(ending))
+    if not ends_cell { return piece }
+  }
+
+  if precedes_quote { rest.trim_end_chars(" ") } else { rest }
 }
