@@ -38,16 +38,12 @@ None.
     contested, even with the same figures. An entry that's handed to a child keeps its kind.
 - A copy's entry is own, unless the original or a layer beneath it is behind on that item. Then it's
   held if the entry that gives the original its figures is held, and otherwise contested.
-- `update --keep` is allowed even if nothing is contested, and isn't needed for a contested entry
-  that only repeats what's inherited.
-- An adoption prunes every redundant entry of the receiver and of its direct children, whatever its
-  kind, and an update those of the scenario and its direct children. A deletion prunes the children
-  that it moves. An edit never prunes another layer.
+- `update --keep` is allowed even if nothing is contested.
+- A job prunes a redundant entry whatever its kind. An edit never prunes another layer.
 - A redundant entry goes, even a removal, and the item then follows the parent. Adding it to the
   parent later is a new choice, and not a reappearance.
 - When a quantity alone is refused for a held or contested item, the message names the item and both
   weights. Any weight may then be given, even the one that the entry has.
-- Base can't be adopted, updated or deleted.
 
 ### Figures, names and sheets
 - A quantity is a whole number from 0 up. An item with quantity 0 is still listed, and isn't removed.
@@ -59,6 +55,8 @@ None.
 - Spaces around a sheet's cell or a column's name are ignored, even outside its quotes, and so are
   other columns, even with the same name. A repeated item, quantity or unit_kg column refuses the
   sheet, as does an unclosed quote, or anything but spaces beside a quoted cell, such as a tab.
+- A sheet that can't be read, or isn't UTF-8, is reported before any fault of the store. A bad row
+  is reported after.
 
 ### The store
 - A command waits for as long as another one holds the store.
@@ -71,11 +69,9 @@ None.
   folder that has a pending.json and no scenarios.
 - A layer's file has to be under 1 GiB, which is as much as the JSON reader takes. An edit, a copy
   or a job that would write a larger one changes nothing, and exits with 3, as does a dry run.
-- An edit or a new job that may not save one of its files changes nothing. A dry run doesn't check
-  that, so any reader may make one.
+- A dry run doesn't check that the job's files may be written, so any reader may make one.
 - A recorded job is never given up. One that can't be finished stops every change with 3 until the
-  cause is mended, though the store can still be read. If its record can't be read, the message
-  can't say which job it is. One that an older program recorded is finished by today's rules, so its
-  remaining steps may contest entries.
+  cause is mended. If its record can't be read, the message can't say which job it is. One that an
+  older program recorded is finished by today's rules, so its remaining steps may contest entries.
 - If whoever finishes a job isn't in a file's group, that file keeps its mode, but may take the
   finisher's group and lose its ACL.
